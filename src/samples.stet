@@ -1,0 +1,41 @@
+// Samples, and the spans of time that they fall in.
+
+// `time` is in milliseconds since 1970. Any Int is a valid time or value.
+pub data Sample { time: Int, value: Int }
+
+// The times from `first` to `last`, including both.
+pub data Span { first: Int, last: Int } where first <= last
+
+pub const all_time = Span { first: Int.min_value(), last: Int.max_value() }
+
+pub fn Span.has(self, time: Int) -> Bool { @first <= time <= @last }
+
+pub fn Span.overlaps(self, other: Span) -> Bool { @first <= other.last and other.first <= @last }
+
+// Returns the shortest span that covers this one and, if there is one, the other.
+pub fn Span.joined(self, other: Span?) -> Span {
+  span = other else return self
+  Span { first: min(@first, span.first), last: max(@last, span.last) }
+}
+
+// Takes a series' samples in the order that they were written. Returns them in order of time, with
+// only the last one that was written for each time.
+pub fn settle(take written: List<Sample>) -> List<Sample> {
+  if is_ascending(written) { return written }
+
+  written.sort_by_int(sample => sample.time)  // It's stable, so ties stay in the order written.
+  var settled = List<Sample>()
+  for at, sample in written {
+    if at + 1 == written.size or written[at + 1].time != sample.time { settled.push(sample) }
+  }
+
+  settled
+}
+
+fn is_ascending(samples: [Sample]) -> Bool {
+  for at in 1..samples.size {
+    if samples[at - 1].time >= samples[at].time { return false }
+  }
+
+  true
+}
