@@ -1,0 +1,54 @@
+// Collects the lines of one write, such as `host=a,region=eu 1700000000000 42`, and packs them.
+import ./chunks { Chunk }
+import ./labels { Labels }
+import ./samples { Sample }
+
+pub table Mistake | message: Str {
+  not_utf8        | "the line isn't UTF-8"
+  too_few_parts   | "expected labels, a time and a value"
+  bad_time        | "the time isn't a whole number that fits in 64 bits"
+  bad_value       | "the value isn't a whole number that fits in 64 bits"
+}
+
+// Where two of the chunks have the same time, the later chunk's value is the one that counts.
+pub data Series { labels: Labels, chunks: List<Chunk> }
+
+pub type Batch {
+  written: Map<Labels, List<Sample>> = Map(),
+  // Where each spelling's series is in `written`, so that a spelling is only parsed once.
+  positions: Map<Text, Int> = Map(),
+}
+
+pub fn Batch.new() -> Batch { Batch {} }
+
+pub fn Batch.add_line(edit self, bytes: [u8]) {
+  line = bytes.utf8() else fail Mistake.not_utf8
+  if line.is_blank() { return }
+
+  (before_value, some(value_text)) = line.trim().cut_last(' ') else fail Mistake.too_few_parts
+  (before_time, some(time_text)) =
+    before_value.trim_end().cut_last(' ') else fail Mistake.too_few_parts
+  time = time_text.to_int() else fail Mistake.bad_time
+  value = value_text.to_int() else fail Mistake.bad_value
+
+  // Only spaces are trimmed, so that a tab at the end of a value is refused and not dropped.
+  spelling = before_time.trim_end_chars(" ")
+  position = @positions.get(spelling) else @add_spelling(spelling)
+  @written.value_at(position).push(Sample { time, value })
+}
+
+fn Batch.add_spelling(edit self, spelling: Str) -> Int {
+  position = @written.position_or_insert(labels.parse(spelling), [])
+  @positions[spelling] = position
+  position
+}
+
+pub fn Batch.pack(take self) -> List<Series> {
+  var packed = List<Series>()
+  for (labels, written) in take @written.into_list() {
+    runs = samples.settle(written)
+    packed.push(Series { labels, chunks: runs.chunks(chunks.max_samples).map(chunks.pack) })
+  }
+
+  packed
+}
