@@ -1,4 +1,5 @@
 // The labels that name a series, and how they're written: `host=web-1,rack="row 4, left"`.
+import bytes { Bytes }
 import scan
 
 pub data Label { name: Text, value: Text }
@@ -9,6 +10,7 @@ pub Label is Ordered
 pub type Labels { pub readonly sorted: List<Label> }
 
 pub Labels is Ordered
+pub Labels is Bytes
 
 pub table Mistake | message: Str {
   bad_name        | "a label's name is letters, digits and _, and can't start with a digit"

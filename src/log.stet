@@ -1,0 +1,125 @@
+// The log holds fresh samples until they're sealed into a block. Each write adds a record:
+//
+//   8 bytes    the size of the next frame
+//   a frame    a Header
+//   a frame    a list of Runs
+//
+// A series' labels are written only once, and runs refer to it by number, counting from 0 in the
+// order that the headers introduce them. So a write reads only headers, and a query skips the runs
+// of any record that's outside its span.
+import bytes { Bytes }
+import io
+import ./batch { Series }
+import ./chunks { Chunk }
+import ./conditions { Query }
+import ./frames { Place }
+import ./labels { Labels }
+import ./samples { Span }
+
+const prefix_size = 8
+
+// The part of the log that counts. Any bytes after `size` are from a write that didn't finish.
+pub data Extent { size: Size, span: Span }
+
+data Header { new_series: List<Labels>, span: Span, runs_size: Size }
+
+Header is Bytes { is_saved = true }
+
+// A chunk and its series. It's flat because a nested record would repeat its fields' names in each
+// run, and most runs hold a single sample.
+data Run { series: Size, first: Int, last: Int, count: chunks.Count, bits: List<u8> }
+  where first <= last
+
+Run is Bytes { is_saved = true }
+
+// Adds a record and syncs it. It only counts once the caller has saved the extent that's returned.
+pub fn append(path: Path, extent: Extent?, written: [Series]) -> Extent? {
+  span = span_of(written) else return extent
+  size = extent?.size else 0
+  var log = io.open_appender(path)
+  var numbers = Map<Labels, Size>()
+  each_header(log.file, size, (header, _) => {
+    for series in header.new_series { numbers[series] = numbers.size }
+  })
+
+  log.cut_to(size)
+  log.add(record(written, span, numbers))
+  log.sync()
+  Extent { size: log.size, span: span.joined(extent?.span) }
+}
+
+// Returns none if there are no samples.
+fn span_of(written: [Series]) -> Span? {
+  var span: Span? = none
+  for series in written {
+    for chunk in series.chunks { span = chunk.span.joined(span) }
+  }
+
+  span
+}
+
+// `numbers` has the series that the log has already.
+fn record(written: [Series], span: Span, numbers: Map<Labels, Size>) -> List<u8> {
+  var new_series = List<Labels>(), runs = List<Run>()
+  for series in written {
+    known = numbers.get(series.labels)
+    number = known else (numbers.size + new_series.size)
+    if known is none { new_series.push(series.labels) }
+
+    for chunk in series.chunks {
+      Span { first, last } = chunk.span
+      runs.push(Run { series: number, first, last, count: chunk.count, bits: chunk.bits })
+    }
+  }
+
+  runs_frame = frames.wrap(bytes.encode(runs))
+  header_frame = frames.wrap(bytes.encode(Header { new_series, span, runs_size: runs_frame.size }))
+  concat([u64(header_frame.size).le_bytes(), header_frame, runs_frame])
+}
+
+// Returns the chunks that could match the query, still packed, and in order of their labels.
+pub fn select(file: io.File, extent: Extent, query: Query) -> List<Series> {
+  var by_number = List<Series?>()  // It has a none for each series that isn't selected.
+  each_header(file, extent.size, (header, runs_place) => {
+    for labels in header.new_series {
+      by_number.push(if query.selects(labels) { Series { labels, chunks: [] } } else { none })
+    }
+
+    if not header.span.overlaps(query.span) { return }
+    for run in take frames.read_value<List<Run>>(file, runs_place) {
+      if run.series >= by_number.size { fail frames.damaged(file) }
+      span = Span { first: run.first, last: run.last }
+      if edit by_number[run.series] is some(series) and span.overlaps(query.span) {
+        series.chunks.push(Chunk { span, count: run.count, bits: run.bits })
+      }
+    }
+  })
+
+  var selected = List<Series>()
+  for slot in take by_number {
+    if take slot is some(series) and not series.chunks.is_empty() { selected.push(series) }
+  }
+
+  selected.sort_with((a, b) => a.labels < b.labels)
+  selected
+}
+
+// Visits each record in the first `size` bytes, with the place of its runs.
+fn each_header<E>(file: io.File, size: Size, visit: fn(Header, Place) fails E) {
+  if file.size() < size { fail frames.damaged(file) }
+
+  var at: Size = 0
+  while at < size {
+    // No checksum covers the prefix, so it's tested before that much memory is set aside.
+    header_size = file.read_exact(at, prefix_size)?.le64(0) else fail frames.damaged(file)
+    header_at = at + prefix_size
+    if header_at > size or header_size > u64(size - header_at) { fail frames.damaged(file) }
+
+    header = frames.read_value<Header>(file, Place { at: header_at, size: Int(header_size) })
+    runs_at = header_at + Int(header_size)
+    if header.runs_size > size - runs_at { fail frames.damaged(file) }
+
+    visit(header, Place { at: runs_at, size: header.runs_size })
+    at = runs_at + header.runs_size
+  }
+}

@@ -1,0 +1,46 @@
+import system { FakeDisk }
+import ./batch
+
+with Fs, Disk, FileInfo, FileControl = FakeDisk.new()
+
+fn add(extent: Extent?, lines: [Str]) -> Extent {
+  var written = batch.Batch.new()
+  for line in lines { written.add_line(line) }
+  append("log", extent, written.pack()) else panic("the log is empty")
+}
+
+// Returns each selected chunk's series and first time.
+fn selected(extent: Extent, query: Query = Query {}) -> List<Text> {
+  select(io.open("log"), extent, query).flat_map(series => {
+    series.chunks.map(chunk => "{series.labels.text()} {chunk.span.first}")
+  })
+}
+
+test "a series' chunks are gathered from every record, in the order written" {
+  extent = add(add(none, ["b=1,c=1 20 0", "a=1 20 0"]), ["d=1 30 0", "c=1,b=1 10 0"])
+  expect selected(extent) == ["a=1 20", "b=1,c=1 20", "b=1,c=1 10", "d=1 30"]
+  expect extent.span == Span { first: 10, last: 30 }
+}
+
+test "only chunks that could match are selected" {
+  extent = add(add(none, ["a=1 10 0", "a=2 10 0", "a=3 20 0"]), ["a=1 20 0", "a=2 20 0"])
+  query = Query { conditions: [try conditions.parse("a!=2")], span: Span { first: 11, last: 20 } }
+  expect selected(extent, query) == ["a=1 20", "a=3 20"]
+}
+
+test "a record that was never committed is ignored, and then written over" {
+  extent = add(none, ["a=1 1 0"])
+  _ = add(extent, ["lost=1 2 0", "lost=2 2 0"])
+  expect selected(extent) == ["a=1 1"]
+  expect selected(add(extent, ["b=1 3 0"])) == ["a=1 1", "b=1 3"]
+}
+
+test "a log that has been cut short is reported, and isn't added to" {
+  extent = add(add(none, ["a=1 1 0"]), ["a=1 2 0"])
+  whole = io.read("log")
+  for size in 0..whole.size {
+    Fs.files["log"] = whole[..size]
+    expect selected(extent) fails frames.Damaged { .. }
+    expect add(extent, ["a=1 3 0"]) fails frames.Damaged { .. }
+  }
+}
