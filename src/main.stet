@@ -19,6 +19,8 @@ type Command =
   | write(store: cli.File)
   // print the samples that meet each condition: name=value, name!=value, name~glob or name!~glob
   | query(store: cli.File, conditions: List<Text>, QueryOptions)
+  // seal the log into a block now
+  | seal(store: cli.File)
 
 data QueryOptions {
   from: Int?,   // the first time to include, in milliseconds since 1970
@@ -62,9 +64,9 @@ fn print_samples(folder: Path, condition_texts: [Text], options: QueryOptions) {
     span: Span { first: options.from else Int.min_value(), last: options.to else Int.max_value() },
   }
 
-  var lines = "", opened = 0
+  var lines = "", opened = store.Opened {}
   io.with_stdout(print => {
-    opened = store.query(folder, query, (series, found) => {
+    opened = store.snapshot(folder, query).scan((series, found) => {
       name = series.text()
       lines.clear()
       for sample in found { lines.add("{name} {sample.time} {sample.value}\n") }
@@ -73,14 +75,20 @@ fn print_samples(folder: Path, condition_texts: [Text], options: QueryOptions) {
   })
 
   if options.stats {
-    io.print_error("opened {opened.with_noun("chunk", "chunks")}")
+    io.print_error("opened blocks={opened.blocks} chunks={opened.chunks}")
   }
+}
+
+fn seal(folder: Path) {
+  var writer = store.open(folder)
+  writer.seal()
 }
 
 fn run(command: Command) {
   match command {
     :write(folder) => write(folder.path())
     :query(folder, conditions, options) => print_samples(folder.path(), conditions, options)
+    :seal(folder) => seal(folder.path())
   }
 }
 

@@ -1,5 +1,5 @@
 // These tests run the real main on a simulated machine.
-import server/scenarios { CommandResult, read_file, run_command, write_file }
+import server/scenarios { CommandResult, read_file, read_file_bytes, run_command, write_file }
 
 fn with_tool(scene: fn()) { scenarios.run(main, autostart: false, scene) }
 
@@ -37,6 +37,42 @@ test "the value written last wins" with scenarios {
   })
 }
 
+test "a series is one series across blocks and the log, and the newest value wins" with scenarios {
+  with_tool(() => {
+    write_lines("a=1,b=2 1 1\na=1,b=2 2 1\na=1,b=2 3 1\ngone=1 1 1\n")
+    expect output("seal db") == ""
+    write_lines("b=2,a=1 2 2\nb=2,a=1 3 2\n")
+    expect output("seal db") == ""
+    write_lines("b=2,a=1 3 3\na=0 0 0\n")
+    expect output("query db") == "a=0 0 0\na=1,b=2 1 1\na=1,b=2 2 2\na=1,b=2 3 3\ngone=1 1 1\n"
+    expect read_file_bytes("db/1.log") is none
+  })
+}
+
+test "a query opens only the blocks and chunks that could match" with scenarios {
+  with_tool(() => {
+    for start in [0, 1000] {
+      write_lines(
+        List.filled_by(1000, i => "host=a {start + i} 0\nhost=b {start + i} 0\n").join("")
+      )
+      expect output("seal db") == ""
+    }
+
+    write_lines("host=a 2000 0\nhost=b 2000 0\n")
+    opened = [
+      ("", "blocks=2 chunks=22"),
+      ("host=a", "blocks=2 chunks=11"),
+      ("host=a --from 240 --to 479", "blocks=1 chunks=1"),
+      ("host=a --from 999 --to 1000", "blocks=2 chunks=2"),
+      ("--from 2000", "blocks=0 chunks=2"),
+      ("host=c", "blocks=2 chunks=0"),
+    ]
+    for (query, counts) in opened {
+      expect run_command("query db --stats {query}").stderr == "opened {counts}\n"
+    }
+  })
+}
+
 test "one bad line refuses the whole write" with scenarios {
   with_tool(() => {
     write_lines("")
@@ -49,6 +85,7 @@ test "one bad line refuses the whole write" with scenarios {
 test "a wrong command line is refused" with scenarios {
   with_tool(() => {
     expect run_command("query db") == refusal(2, "there's no store in that folder")
+    expect run_command("seal db") == refusal(2, "there's no store in that folder")
     expect run_command("query db host") == refusal(2, `"host" isn't a condition, such as host=a`)
     backwards = run_command("query db --from 2 --to 1")
     expect backwards.exit_code == 2 and backwards.stderr.contains("--from is after --to")

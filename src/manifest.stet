@@ -2,10 +2,16 @@
 // query sees, so a change that stops anywhere before that has changed nothing.
 import bytes { Bytes }
 import io
+import ./block
 import ./frames
 import ./log
 
+pub data Block { number: Size, summary: block.Summary }
+
+// Each new file gets a number that no manifest has listed, so a name never changes its meaning.
 pub data Manifest {
+  blocks: List<Block> = [],  // They go from the oldest to the newest, whose values win.
+  next_number: Size = 2,
   log_number: Size = 1,
   log: log.Extent? = none,  // It's none while the log is empty.
 }
@@ -14,10 +20,16 @@ Manifest is Bytes { is_saved = true }
 
 pub fn Manifest.log_name(self) -> Text { "{@log_number}.log" }
 
+pub fn block_name(number: Int) -> Text { "{number}.block" }
+
+pub fn Manifest.lists(self, name: Str) -> Bool {
+  name == @log_name() or @blocks.any(listed => name == block_name(listed.number))
+}
+
 // Whether the store could have made a file of this name, other than the manifest.
 pub fn is_data_file(name: Str) -> Bool {
   (number, extension) = name.cut('.')
-  number.to_u64() is not none and extension is some("log")
+  number.to_u64() is not none and extension is some("log" | "block")
 }
 
 // Returns none if the folder has no manifest.

@@ -1,30 +1,54 @@
-// A store is a folder with a manifest and a log.
+// A store is a folder with a manifest, a log and some blocks. Every change writes its new data
+// first, then saves the manifest, and only then removes the files that it has replaced.
+import file_changes
 import io
 import ./batch { Series }
+import ./block
 import ./conditions { Query }
 import ./labels { Labels }
 import ./log
-import ./manifest { Manifest }
+import ./manifest { Block, Manifest }
 import ./samples { Sample }
 import ./scanning
 
 pub type NotAStore = no_manifest | stray_files
 
+pub fn read_manifest(folder: Path) -> Manifest {
+  manifest.load(folder) else fail NotAStore.no_manifest
+}
+
+// ## Writing
+
 // One run's turn at changing a store. Other writers wait until it's dropped, but queries don't.
 pub type Writer { folder: Path, lock: io.Lock, manifest: Manifest }
+
+pub fn open(folder: Path) -> Writer {
+  lock = io.lock("{folder}/") catch io.Error { reason: :missing, .. } { fail NotAStore.no_manifest }
+  resume(Writer { folder, lock, manifest: read_manifest(folder) })
+}
 
 // Makes an empty store if there's none in the folder.
 pub fn open_or_create(folder: Path) -> Writer {
   io.make_folders(folder)
   lock = io.lock("{folder}/")
-  if manifest.load(folder) is some(found) { return Writer { folder, lock, manifest: found } }
+  if manifest.load(folder) is some(found) {
+    return resume(Writer { folder, lock, manifest: found })
+  }
 
   // A store gets its manifest before any other file. So these are someone else's, or their
-  // manifest has been lost, and a new store would write over them.
+  // manifest has been lost, and a new store would remove them.
   if io.list_names(folder).any(name => manifest.is_data_file(name)) { fail NotAStore.stray_files }
 
   var writer = Writer { folder, lock, manifest: Manifest {} }
   writer.commit(Manifest {})
+  writer
+}
+
+// Clears away what an interrupted run left. That run's manifest may not have reached the disk, so
+// it's saved again before the files of the one before it are removed.
+fn resume(take writer: Writer) -> Writer {
+  _ = file_changes.remove_temps(writer.folder)
+  if not writer.unlisted_files().is_empty() { writer.commit(writer.manifest) }
   writer
 }
 
@@ -34,15 +58,81 @@ pub fn Writer.write(edit self, written: [Series]) {
   @commit(Manifest { ..@manifest, log: extent })
 }
 
+// Moves the log's samples into a new block.
+pub fn Writer.seal(edit self) {
+  if @manifest.log is none { return }
+
+  number = @manifest.next_number
+  summary = @save_block(number, Manifest { ..@manifest, blocks: [] })
+  @commit(Manifest {
+    blocks: @manifest.blocks + [Block { number, summary }],
+    next_number: number + 2,
+    log_number: number + 1,
+    log: none,
+  })
+}
+
+// Saves all the samples of the files that `sources` lists as one block.
+fn Writer.save_block(self, number: Size, sources: Manifest) -> block.Summary {
+  block.save("{@folder}/{manifest.block_name(number)}", add => {
+    _ = Snapshot.open(@folder, sources, Query {}).scan(add)
+  })
+}
+
 fn Writer.commit(edit self, take next: Manifest) {
   next.save(@folder)
   @manifest = next
+
+  // A file that comes back after a power cut is removed by the next writer.
+  for name in @unlisted_files() { io.remove("{@folder}/{name}", durable: false) }
 }
 
-// Calls `visit` as `scanning.scan` does, and returns how many chunks were opened.
-pub fn query<E>(folder: Path, query: Query, visit: fn(Labels, [Sample]) fails E) -> Int {
-  current = manifest.load(folder) else fail NotAStore.no_manifest
-  extent = current.log else return 0
-  file = io.open("{folder}/{current.log_name()}")
-  scanning.scan(log.select(file, extent, query), query.span, visit)
+fn Writer.unlisted_files(self) -> List<Text> {
+  io.list_names(@folder).filter(name => manifest.is_data_file(name) and not @manifest.lists(name))
+}
+
+// ## Reading
+
+// The open files that a query needs. They can still be read if a writer removes them.
+pub type Snapshot {
+  query: Query,
+  blocks: List<(io.File, block.Summary)>,
+  log: (io.File, log.Extent)?,
+}
+
+pub data Opened { blocks: Int = 0, chunks: Int = 0 }
+
+// It takes no lock, so a query and a writer never wait for each other.
+pub fn snapshot(folder: Path, query: Query) -> Snapshot {
+  loop {
+    listed = read_manifest(folder)
+    return Snapshot.open(folder, listed, query) catch e {
+      // A writer may have replaced the file since the manifest was read.
+      if e.reason is :missing and read_manifest(folder) != listed { continue }
+      fail e
+    }
+  }
+}
+
+fn Snapshot.open(folder: Path, listed: Manifest, query: Query) -> Snapshot {
+  var opened = Snapshot { query, blocks: [], log: none }
+  for Block { number, summary } in listed.blocks {
+    if summary.span.overlaps(query.span) {
+      opened.blocks.push((io.open("{folder}/{manifest.block_name(number)}"), summary))
+    }
+  }
+
+  if listed.log is some(extent) and extent.span.overlaps(query.span) {
+    opened.log = (io.open("{folder}/{listed.log_name()}"), extent)
+  }
+
+  opened
+}
+
+// Calls `visit` as `scanning.scan` does.
+pub fn Snapshot.scan<E>(take self, visit: fn(Labels, [Sample]) fails E) -> Opened {
+  var cursors = List<block.Cursor>()
+  for (file, summary) in take @blocks { cursors.push(block.select(file, summary, @query)) }
+  logged = if @log is some((file, extent)) { log.select(file, extent, @query) } else { [] }
+  Opened { blocks: cursors.size, chunks: scanning.scan(cursors, logged, @query.span, visit) }
 }

@@ -25,3 +25,6 @@ expect_exit 0 "$PROGRAM" write db < extremes
 echo 'host=a 1 1.5' | expect_exit 1 "$PROGRAM" write db
 expect_exit 0 "$PROGRAM" query db 'rack=row 4, left'
 diff extremes out
+expect_exit 0 "$PROGRAM" seal db
+expect_exit 0 "$PROGRAM" query db
+diff extremes out
