@@ -10,6 +10,7 @@ import ./batch { Batch, Series }
 import ./conditions { Query }
 import ./frames
 import ./labels
+import ./manifest
 import ./samples { Span }
 import ./store
 
@@ -21,6 +22,8 @@ type Command =
   | query(store: cli.File, conditions: List<Text>, QueryOptions)
   // seal the log into a block now
   | seal(store: cli.File)
+  // list the blocks and the log
+  | status(store: cli.File)
 
 data QueryOptions {
   from: Int?,   // the first time to include, in milliseconds since 1970
@@ -56,6 +59,10 @@ fn write(folder: Path) {
   written = read_batch()
   var writer = store.open_or_create(folder)
   writer.write(written)
+  writer.catch_up() catch e {
+    io.print_error("metrics: the samples were stored, but the upkeep that follows a write failed")
+    fail e
+  }
 }
 
 fn print_samples(folder: Path, condition_texts: [Text], options: QueryOptions) {
@@ -84,11 +91,29 @@ fn seal(folder: Path) {
   writer.seal()
 }
 
+fn print_status(folder: Path) {
+  listed = store.read_manifest(folder)
+  for manifest.Block { number, summary } in listed.blocks {
+    file = file_status(manifest.block_name(number), summary.span, summary.file_size())
+    counts = "series={summary.series} chunks={summary.chunks} samples={summary.samples}"
+    Console.print("{file} {counts}")
+  }
+
+  if listed.log is some(extent) {
+    Console.print(file_status(listed.log_name(), extent.span, extent.size))
+  }
+}
+
+fn file_status(name: Str, span: Span, size: Int) -> Text {
+  "{name} from={span.first} to={span.last} bytes={size}"
+}
+
 fn run(command: Command) {
   match command {
     :write(folder) => write(folder.path())
     :query(folder, conditions, options) => print_samples(folder.path(), conditions, options)
     :seal(folder) => seal(folder.path())
+    :status(folder) => print_status(folder.path())
   }
 }
 

@@ -12,6 +12,13 @@ fn output(command: Str, input: Str = "") -> Text {
 
 fn write_lines(lines: Str) { expect output("write db", lines) == "" }
 
+// Returns the lines of `status` without the files' sizes.
+fn status() -> List<Text> {
+  output("status db").lines().map(line => {
+    line.words().filter(word => not word.starts_with("bytes=")).join(" ")
+  })
+}
+
 fn refusal(exit_code: Int, message: Str) -> CommandResult {
   CommandResult { exit_code, stderr: "metrics: {message}\n" }
 }
@@ -70,6 +77,25 @@ test "a query opens only the blocks and chunks that could match" with scenarios 
     for (query, counts) in opened {
       expect run_command("query db --stats {query}").stderr == "opened {counts}\n"
     }
+  })
+}
+
+test "the log is sealed when it spans two hours" with scenarios {
+  with_tool(() => {
+    write_lines("a=1 0 0\na=2 7199999 0\n")
+    expect status() == ["1.log from=0 to=7199999"]
+    write_lines("a=1 7200000 0\n")
+    write_lines("a=1 7200001 0\n")
+    expect status()
+      == ["2.block from=0 to=7200000 series=2 chunks=2 samples=3", "3.log from=7200001 to=7200001"]
+  })
+}
+
+test "a sample from the far future doesn't get in the way of later writes" with scenarios {
+  with_tool(() => {
+    for time in [1, Int.max_value(), 2, 3] { write_lines("a=1 {time} 0") }
+    expect output("query db --to 9") == "a=1 1 0\na=1 2 0\na=1 3 0\n"
+    expect status().last() == "3.log from=2 to=3"
   })
 }
 

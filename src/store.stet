@@ -10,6 +10,7 @@ import ./log
 import ./manifest { Block, Manifest }
 import ./samples { Sample }
 import ./scanning
+import ./schedule
 
 pub type NotAStore = no_manifest | stray_files
 
@@ -56,6 +57,11 @@ fn resume(take writer: Writer) -> Writer {
 pub fn Writer.write(edit self, written: [Series]) {
   extent = log.append("{@folder}/{@manifest.log_name()}", @manifest.log, written)
   @commit(Manifest { ..@manifest, log: extent })
+}
+
+// Does whatever the schedule says is due.
+pub fn Writer.catch_up(edit self) {
+  if @manifest.log is some(extent) and schedule.is_seal_due(extent) { @seal() }
 }
 
 // Moves the log's samples into a new block.
