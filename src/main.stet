@@ -22,6 +22,8 @@ type Command =
   | query(store: cli.File, conditions: List<Text>, QueryOptions)
   // seal the log into a block now
   | seal(store: cli.File)
+  // merge the blocks into as few as possible now
+  | merge(store: cli.File)
   // list the blocks and the log
   | status(store: cli.File)
 
@@ -91,9 +93,14 @@ fn seal(folder: Path) {
   writer.seal()
 }
 
+fn merge(folder: Path) {
+  var writer = store.open(folder)
+  writer.merge_all()
+}
+
 fn print_status(folder: Path) {
   listed = store.read_manifest(folder)
-  for manifest.Block { number, summary } in listed.blocks {
+  for manifest.Block { number, summary, .. } in listed.blocks {
     file = file_status(manifest.block_name(number), summary.span, summary.file_size())
     counts = "series={summary.series} chunks={summary.chunks} samples={summary.samples}"
     Console.print("{file} {counts}")
@@ -113,6 +120,7 @@ fn run(command: Command) {
     :write(folder) => write(folder.path())
     :query(folder, conditions, options) => print_samples(folder.path(), conditions, options)
     :seal(folder) => seal(folder.path())
+    :merge(folder) => merge(folder.path())
     :status(folder) => print_status(folder.path())
   }
 }

@@ -6,7 +6,8 @@ import ./block
 import ./frames
 import ./log
 
-pub data Block { number: Size, summary: block.Summary }
+// A sealed block has level 0, and a merged one is a level above those that it was made from.
+pub data Block { number: Size, level: Size, summary: block.Summary }
 
 // Each new file gets a number that no manifest has listed, so a name never changes its meaning.
 pub data Manifest {

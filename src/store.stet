@@ -62,6 +62,12 @@ pub fn Writer.write(edit self, written: [Series]) {
 // Does whatever the schedule says is due.
 pub fn Writer.catch_up(edit self) {
   if @manifest.log is some(extent) and schedule.is_seal_due(extent) { @seal() }
+  while schedule.due_merge(@manifest.blocks) is some(merge) { @merge(merge) }
+}
+
+// Merges the blocks into as few as their sizes allow.
+pub fn Writer.merge_all(edit self) {
+  while schedule.possible_merge(@manifest.blocks) is some(merge) { @merge(merge) }
 }
 
 // Moves the log's samples into a new block.
@@ -71,10 +77,22 @@ pub fn Writer.seal(edit self) {
   number = @manifest.next_number
   summary = @save_block(number, Manifest { ..@manifest, blocks: [] })
   @commit(Manifest {
-    blocks: @manifest.blocks + [Block { number, summary }],
+    blocks: @manifest.blocks + [Block { number, level: 0, summary }],
     next_number: number + 2,
     log_number: number + 1,
     log: none,
+  })
+}
+
+fn Writer.merge(edit self, merge: schedule.Merge) {
+  number = @manifest.next_number
+  sources = Manifest { blocks: @manifest.blocks[merge.from..merge.to] }
+  highest = sources.blocks.map(source => source.level).max() else panic("a merge has two blocks")
+  merged = Block { number, level: highest + 1, summary: @save_block(number, sources) }
+  @commit(Manifest {
+    ..@manifest,
+    blocks: @manifest.blocks[..merge.from] + [merged] + @manifest.blocks[merge.to..],
+    next_number: number + 1,
   })
 }
 
@@ -122,7 +140,7 @@ pub fn snapshot(folder: Path, query: Query) -> Snapshot {
 
 fn Snapshot.open(folder: Path, listed: Manifest, query: Query) -> Snapshot {
   var opened = Snapshot { query, blocks: [], log: none }
-  for Block { number, summary } in listed.blocks {
+  for Block { number, summary, .. } in listed.blocks {
     if summary.span.overlaps(query.span) {
       opened.blocks.push((io.open("{folder}/{manifest.block_name(number)}"), summary))
     }
