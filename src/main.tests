@@ -147,3 +147,96 @@ test "files that have no manifest aren't written over" with scenarios {
     expect read_file("db/1.log") == "precious"
   })
 }
+
+// ## A plain model
+
+// The rows are in the order that a query prints them. An empty cell is a label that's missing.
+table Source | spelling: Str        | printed: Str        | host: Str | region: Str {
+  a          | "host=a"             | "host=a"            | "a"       | ""
+  a_eu       | "host=a,region=eu"   | "host=a,region=eu"  | "a"       | "eu"
+  eu_a       | `region=eu,host="a"` | "host=a,region=eu"  | "a"       | "eu"
+  ab_us      | "region=us,host=ab"  | "host=ab,region=us" | "ab"      | "us"
+  eu         | "region=eu"          | "region=eu"         | ""        | "eu"
+}
+
+table Filter   | arguments: Str {
+  everything   | ""
+  host_a       | "host=a"
+  not_eu       | "region!=eu"
+  no_host      | "host="
+  like_a_in_eu | "'host~a*' region=eu"
+  not_one_char | "'host!~?'"
+}
+
+fn Filter.accepts(self, source: Source) -> Bool {
+  match self {
+    :everything => true
+    :host_a => source.host == "a"
+    :not_eu => source.region != "eu"
+    :no_host => source.host == ""
+    :like_a_in_eu => source.host.starts_with("a") and source.region == "eu"
+    :not_one_char => source.host.size != 1
+  }
+}
+
+// There are few times, so that they often repeat. The hours make seals and merges fall due.
+type Time = least | millisecond(Few) | hour(Few) | greatest
+type Few = Int where -2 <= it <= 2
+
+fn Time.ms(self) -> Int {
+  match self {
+    :least => Int.min_value()
+    :millisecond(n) => n
+    :hour(n) => n * 3_600_000
+    :greatest => Int.max_value()
+  }
+}
+
+data Row { source: Source, time: Time, value: Int }
+
+type Rows = List<Row> where it.size <= 6
+type Step = write(Rows) | write_and_seal(Row) | merge | query(Filter, Time, Time)
+type Steps = List<Step> where it.size <= 24
+
+// The model is every row that has been written, in order.
+fn model_answer(history: [Row], filter: Filter, from: Int, to: Int) -> Text {
+  var latest = Map<(Text, Int), Int>()
+  for row in history {
+    if filter.accepts(row.source) and from <= row.time.ms() <= to {
+      latest[(row.source.printed, row.time.ms())] = row.value
+    }
+  }
+
+  latest.keys().sorted().map(key => "{key.0} {key.1} {latest[key]}\n").join("")
+}
+
+fn write_rows(edit history: List<Row>, rows: [Row]) {
+  write_lines(rows.map(row => "{row.source.spelling} {row.time.ms()} {row.value}\n").join(""))
+  history.extend(rows)
+}
+
+test "every query agrees with a plain list of what was written" (steps: Steps) with scenarios {
+  set_time_limit(120s)
+  with_tool(() => {
+    var history = List<Row>()
+    write_lines("")
+    for step in steps {
+      match step {
+        :write(rows) => write_rows(edit history, rows)
+        :write_and_seal(row) => {
+          write_rows(edit history, [row])
+          expect output("seal db") == ""
+        }
+        :merge => expect output("merge db") == ""
+        :query(filter, a, b) => {
+          (from, to) = (min(a.ms(), b.ms()), max(a.ms(), b.ms()))
+          expect output("query db {filter.arguments} --from {from} --to {to}")
+            == model_answer(history, filter, from, to)
+        }
+      }
+
+      expect output("query db")
+        == model_answer(history, :everything, Int.min_value(), Int.max_value())
+    }
+  })
+}
