@@ -1,5 +1,8 @@
 // These tests run the real main on a simulated machine.
-import server/scenarios { CommandResult, read_file, read_file_bytes, run_command, write_file }
+import server/scenarios {
+  CommandResult, check_all_or_nothing, check_concurrent, main_host, read_file, read_file_bytes,
+  run_command, write_file,
+}
 
 fn with_tool(scene: fn()) { scenarios.run(main, autostart: false, scene) }
 
@@ -238,5 +241,123 @@ test "every query agrees with a plain list of what was written" (steps: Steps) w
       expect output("query db")
         == model_answer(history, :everything, Int.min_value(), Int.max_value())
     }
+  })
+}
+
+// ## Crashes, races and damage
+
+// Makes three blocks and a log, so that one more seal also makes a merge fall due.
+fn fill_store() {
+  for turn in 0..3 {
+    write_lines("host=a 0 {turn}\npod=p{turn} {turn} 1\n")
+    expect output("seal db") == ""
+  }
+
+  write_lines("host=a 0 3\nhost=a 1 3\n")
+}
+
+table Action       | arguments: Str | input: Str = "" {
+  write            | "write db"     | "host=a 1 4\nhost=b 2 4\n"
+  write_and_upkeep | "write db"     | "host=a 1 5\nhost=c 7200000 5\n"
+  seal             | "seal db"
+  merge            | "merge db"
+  query            | "query db"
+}
+
+test "whatever fails, a command happens whole or not at all" with scenarios {
+  set_time_limit(120s)
+  action = each(Action.write, :write_and_upkeep, :seal, :merge)
+  with_tool(() => {
+    fill_store()
+    check_all_or_nothing(action.arguments, input: action.input, reads: ["query db"])
+  })
+}
+
+test "whatever fails in the first write, it can be run again" with scenarios {
+  with_tool(() => {
+    lines = "a=1 1 1\na=2 2 2\n"
+    var exit_code: Int? = none
+    simulate(() => { exit_code = run_command("write db", input: lines).exit_code })
+    main_host().power_loss()
+
+    found = run_command("query db").stdout
+    expect found == lines or (found == "" and exit_code != 0)
+    write_lines(lines)
+    expect output("query db") == lines
+  })
+}
+
+test "two commands at once act as if one ran after the other" with scenarios {
+  set_time_limit(120s)
+  first = each(Action.all)
+  second = each(Action.all)
+  with_tool(() => {
+    fill_store()
+    check_concurrent(
+      first.arguments,
+      second.arguments,
+      reads: ["query db"],
+      first_input: first.input,
+      second_input: second.input,
+    )
+  })
+}
+
+test "two writes that both make the store are both kept" with scenarios {
+  with_tool(() => {
+    check_concurrent(
+      "write db",
+      "write db",
+      reads: ["query db"],
+      first_input: "a=1 1 1",
+      second_input: "a=2 2 2",
+    )
+  })
+}
+
+// Its conditions make it read the postings too.
+const query_of_every_byte = "query db host!=x pod!=x"
+
+test "damage to any byte of any file is reported" with scenarios {
+  set_time_limit(120s)
+  file = each("db/manifest", "db/2.block", "db/7.log")
+  with_tool(() => {
+    fill_store()
+    answer = output(query_of_every_byte)
+    whole = read_file_bytes(file) else panic("{file} is missing")
+    for at in 0..whole.size {
+      var flipped = copy whole
+      flipped[at] ^= u8(1) << (at % 8)
+      for damaged in [flipped, copy whole[..at]] {
+        write_file(file, damaged)
+        result = run_command(query_of_every_byte)
+        expect result.exit_code == 3 and result.stderr == "metrics: {file} is damaged\n"
+        expect answer.starts_with(result.stdout)
+      }
+    }
+  })
+}
+
+test "a missing file is reported" with scenarios {
+  file = each("db/2.block", "db/7.log")
+  with_tool(() => {
+    fill_store()
+    expect main_host().edit_disk(disk => disk.files.swap_remove(file)) is not none
+    expect run_command("query db") == refusal(3, "{file}: no such file or folder")
+  })
+}
+
+test "a damaged block isn't merged away, and doesn't stop samples being stored" with scenarios {
+  with_tool(() => {
+    fill_store()
+    write_file("db/2.block", "damaged")
+    expect run_command("write db", input: "host=a 7200000 1") == CommandResult {
+      exit_code: 3,
+      stderr: "metrics: the samples were stored, but the upkeep that follows a write failed\n"
+        + "metrics: db/2.block is damaged\n",
+    }
+
+    expect output("query db --from 1") == "host=a 1 3\nhost=a 7200000 1\npod=p1 1 1\npod=p2 2 1\n"
+    expect read_file("db/2.block") == "damaged"
   })
 }
