@@ -73,13 +73,15 @@ fn print_samples(folder: Path, condition_texts: [Text], options: QueryOptions) {
     span: Span { first: options.from else Int.min_value(), last: options.to else Int.max_value() },
   }
 
-  var lines = "", opened = store.Opened {}
+  var line = "", opened = store.Opened {}
   io.with_stdout(print => {
     opened = store.snapshot(folder, query).scan((series, found) => {
       name = series.text()
-      lines.clear()
-      for sample in found { lines.add("{name} {sample.time} {sample.value}\n") }
-      print(lines)
+      for sample in found {
+        line.clear()
+        line.add("{name} {sample.time} {sample.value}\n")
+        print(line)
+      }
     })
   })
 
