@@ -127,6 +127,9 @@ pub type Cursor {
   // It lists only the chunks that overlap the query's span, and there's at least one.
   pub readonly current: Entry? = none,
 }
+  claim if @current is some(entry) {
+    every chunk in entry.chunks { chunk.span.overlaps(@span) }
+  }
 
 pub fn select(take file: io.File, summary: Summary, query: Query) -> Cursor {
   contents = frames.read_value<Contents>(file, summary.contents)
@@ -165,6 +168,8 @@ pub fn Cursor.advance(edit self) -> Entry? {
 }
 
 pub fn Cursor.open_chunk(self, stored: StoredChunk) -> List<Sample> {
+  require stored.span.overlaps(@span)
+
   bits = frames.read(@file, stored.place)
   chunk = chunks.Chunk { span: stored.span, count: stored.count, bits }
   chunk.unpack() else fail frames.damaged(@file)

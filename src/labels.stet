@@ -8,6 +8,7 @@ pub Label is Ordered
 
 // The labels are kept in order of name, so that a series has one form however it was written.
 pub type Labels { pub readonly sorted: List<Label> }
+  claim every at in 1..@sorted.size { @sorted[at - 1].name < @sorted[at].name }
 
 pub Labels is Ordered
 pub Labels is Bytes
@@ -30,12 +31,32 @@ const escaped_chars = ascii_set("\"\\")
 
 // Returns none if two of the labels have the same name.
 pub fn Labels.of(labels: [Label]) -> Labels? {
+  claim (result is not none) == has_distinct_names(labels)
+  claim if result is some(series) { is_permutation(series.sorted, labels) }
+
   sorted = labels.sorted_by(label => label.name[..])
   for at in 1..sorted.size {
     if sorted[at - 1].name == sorted[at].name { return none }
   }
 
   Labels { sorted }
+}
+
+spec fn has_distinct_names(labels: [Label]) -> Bool {
+  every j in 0..labels.size {
+    every i in 0..j { labels[i].name != labels[j].name }
+  }
+}
+
+// Two lists of labels name the same series exactly when they differ only in their order.
+pub proof fn order_is_ignored(a: [Label], b: [Label]) {
+  require has_distinct_names(a), has_distinct_names(b)
+
+  claim (Labels.of(a) == Labels.of(b)) == is_permutation(a, b)
+
+  if is_permutation(a, b) and Labels.of(a) is some(x) and Labels.of(b) is some(y) {
+    permutation_sorted(x.sorted, y.sorted, (p, q) => p.name < q.name)
+  }
 }
 
 // A label that the series doesn't have counts as empty.

@@ -34,6 +34,9 @@ Run is Bytes { is_saved = true }
 
 // Adds a record and syncs it. It only counts once the caller has saved the extent that's returned.
 pub fn append(path: Path, extent: Extent?, written: [Series]) -> Extent? {
+  claim after io.Appender.add(_, _) returned _ { io.Appender.sync called }
+  claim if succeeds and result != extent { last io.Appender.sync returned _ }
+
   span = span_of(written) else return extent
   size = extent?.size else 0
   var log = io.open_appender(path)

@@ -10,7 +10,20 @@ pub const all_time = Span { first: Int.min_value(), last: Int.max_value() }
 
 pub fn Span.has(self, time: Int) -> Bool { @first <= time <= @last }
 
-pub fn Span.overlaps(self, other: Span) -> Bool { @first <= other.last and other.first <= @last }
+pub fn Span.overlaps(self, other: Span) -> Bool {
+  // What a query skips has no time in its range, and what it opens could have one.
+  claim if not result {
+    every time: Int {
+      not (@first <= time <= @last and other.first <= time <= other.last)
+    }
+  }
+
+  claim if result {
+    @has(max(@first, other.first)) and other.has(max(@first, other.first))
+  }
+
+  @first <= other.last and other.first <= @last
+}
 
 // Returns the shortest span that covers this one and, if there is one, the other.
 pub fn Span.joined(self, other: Span?) -> Span {
@@ -21,11 +34,25 @@ pub fn Span.joined(self, other: Span?) -> Span {
 // Takes a series' samples in the order that they were written. Returns them in order of time, with
 // only the last one that was written for each time.
 pub fn settle(take written: List<Sample>) -> List<Sample> {
+  claim result.strictly_sorted((a, b) => a.time < b.time)
+  claim every sample in old written {
+    any kept in result { kept.time == sample.time }
+  }
+
+  claim every kept in result {
+    (old written).last_where(sample => sample.time == kept.time) == kept
+  }
+
   if is_ascending(written) { return written }
 
   written.sort_by_int(sample => sample.time)  // It's stable, so ties stay in the order written.
   var settled = List<Sample>()
   for at, sample in written {
+    invariant every done in 0..at {
+      (at < written.size and written[done].time == written[at].time)
+        or any kept in settled { kept.time == written[done].time }
+    }
+
     if at + 1 == written.size or written[at + 1].time != sample.time { settled.push(sample) }
   }
 

@@ -55,6 +55,9 @@ fn resume(take writer: Writer) -> Writer {
 
 // The samples are durable when this returns.
 pub fn Writer.write(edit self, written: [Series]) {
+  claim before Manifest.save(saved, _) { last log.append returned extent and saved.log == extent }
+  claim if succeeds { Manifest.save returned _ }
+
   extent = log.append("{@folder}/{@manifest.log_name()}", @manifest.log, written)
   @commit(Manifest { ..@manifest, log: extent })
 }
@@ -72,6 +75,8 @@ pub fn Writer.merge_all(edit self) {
 
 // Moves the log's samples into a new block.
 pub fn Writer.seal(edit self) {
+  claim before Manifest.save(_, _) { io.save_with returned _ }
+
   if @manifest.log is none { return }
 
   number = @manifest.next_number
@@ -85,6 +90,8 @@ pub fn Writer.seal(edit self) {
 }
 
 fn Writer.merge(edit self, merge: schedule.Merge) {
+  claim before Manifest.save(_, _) { io.save_with returned _ }
+
   number = @manifest.next_number
   sources = Manifest { blocks: @manifest.blocks[merge.from..merge.to] }
   highest = sources.blocks.map(source => source.level).max() else panic("a merge has two blocks")
@@ -104,6 +111,8 @@ fn Writer.save_block(self, number: Size, sources: Manifest) -> block.Summary {
 }
 
 fn Writer.commit(edit self, take next: Manifest) {
+  claim before io.remove(_, _) { Manifest.save returned _ }
+
   next.save(@folder)
   @manifest = next
 
@@ -112,6 +121,10 @@ fn Writer.commit(edit self, take next: Manifest) {
 }
 
 fn Writer.unlisted_files(self) -> List<Text> {
+  claim if succeeds {
+    every name in result { not @manifest.lists(name) }
+  }
+
   io.list_names(@folder).filter(name => manifest.is_data_file(name) and not @manifest.lists(name))
 }
 
