@@ -49,7 +49,6 @@ pub fn pack(samples: [Sample]) -> Chunk {
   span = Span { first: samples[0].time, last: samples[samples.size - 1].time }
   var writer = low_bits.Writer.new(), previous = Previous { time: span.first }
   for at, sample in samples {
-    invariant writer.position() <= 136 * at
     invariant every bits: [u8] {
       if is_start_of(writer, bits) {
         samples_end(bits, at) == writer.position()

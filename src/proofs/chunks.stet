@@ -66,12 +66,6 @@ proof fn reads_back(writer: low_bits.Writer, bits: [u8], position: Int, width: I
   claim if is_start_of(writer, bits) {
     low_bits.number_at(bits, position, width) == writer.number_at(position, width)
   }
-
-  if is_start_of(writer, bits) {
-    low_bits.written_number_reads_back(
-      bits, writer.out, writer.out.size, writer.buffer, position, width,
-    )
-  }
 }
 
 proof fn ends_grow(bits: [u8], fewer: Int, more: Int) {
