@@ -17,3 +17,25 @@
    not at all.
 5. Sealing and merging never change the answer to a query, even one that's running at the time.
 6. A damaged file is reported, and never read as samples.
+
+## Other rules
+- A series has at least one label. A name is ASCII letters, digits and `_`, doesn't start with a
+  digit, and can't be repeated. No name is special.
+- A value is any UTF-8 text that isn't empty and has no control character, and is compared byte by
+  byte. One with a space, a comma, a quote or a backslash goes in quotes, with `\"` and `\\` inside.
+- Blank lines are skipped, and the last line needn't end in a newline. So a write can't tell that
+  its sender died partway.
+- A condition's value is taken as it is, with no quotes. In a pattern, `\` makes the next character
+  literal.
+- A missing label counts as empty, so `zone=` selects series without it and `zone!=` those with it.
+- A query prints series in order of their labels, and each one's samples in order of time.
+- The log is also sealed once it has 32 MiB. A seal takes the whole log, so a backfill makes one
+  long block, and blocks' spans overlap if samples came late.
+- Four neighboring blocks that have been through equally many merges become one, unless together
+  they have more than 256 MiB. `merge` keeps to that size too.
+- A write that exits with 3 may have stored its samples, and can be run again. If only the seal or
+  merge after it failed, it says so, and the next write tries that again.
+- A query that meets damage stops with 3. What it printed first is right, but incomplete. Nothing
+  repairs a damaged file, and it stops any seal or merge that needs it until it's restored.
+- In its folder, a store owns `manifest` and every `NUMBER.log` and `NUMBER.block`, and removes
+  those that it no longer needs. A folder that has such files but no manifest is refused.
