@@ -8,18 +8,21 @@ pub data Span { first: Int, last: Int } where first <= last
 
 pub const all_time = Span { first: Int.min_value(), last: Int.max_value() }
 
-pub fn Span.has(self, time: Int) -> Bool { @first <= time <= @last }
+spec fn Span.covers(self, time: Int) -> Bool { @first <= time and time <= @last }
+
+pub fn Span.has(self, time: Int) -> Bool {
+  claim result == @covers(time)
+
+  @first <= time <= @last
+}
 
 pub fn Span.overlaps(self, other: Span) -> Bool {
   // What a query skips has no time in its range, and what it opens could have one.
-  claim if not result {
-    every time: Int {
-      not (@first <= time <= @last and other.first <= time <= other.last)
-    }
-  }
+  claim result == any time: Int { @covers(time) and other.covers(time) }
 
-  claim if result {
-    @has(max(@first, other.first)) and other.has(max(@first, other.first))
+  // If they share any time, they share the later of their starts.
+  prove if @first <= other.last and other.first <= @last {
+    @covers(max(@first, other.first)) and other.covers(max(@first, other.first))
   }
 
   @first <= other.last and other.first <= @last
