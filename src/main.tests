@@ -3,6 +3,7 @@ import server/scenarios {
   CommandResult, check_all_or_nothing, check_concurrent, main_host, read_file, read_file_bytes,
   run_command, write_file,
 }
+import ./chunks
 
 fn with_tool(scene: fn()) { scenarios.run(main, autostart: false, scene) }
 
@@ -201,47 +202,140 @@ type Rows = List<Row> where it.size <= 6
 type Step = write(Rows) | write_and_seal(Row) | merge | query(Filter, Time, Time)
 type Steps = List<Step> where it.size <= 24
 
-// The model is every row that has been written, in order.
-fn model_answer(history: [Row], filter: Filter, from: Int, to: Int) -> Text {
+data Line { source: Source, time: Int, value: Int }
+
+fn Row.line(self) -> Line { Line { source: @source, time: @time.ms(), value: @value } }
+
+// The model is every line that has been written, in order.
+fn model_answer(history: [Line], filter: Filter, from: Int, to: Int) -> Text {
   var latest = Map<(Text, Int), Int>()
-  for row in history {
-    if filter.accepts(row.source) and from <= row.time.ms() <= to {
-      latest[(row.source.printed, row.time.ms())] = row.value
+  for line in history {
+    if filter.accepts(line.source) and from <= line.time <= to {
+      latest[(line.source.printed, line.time)] = line.value
     }
   }
 
   latest.keys().sorted().map(key => "{key.0} {key.1} {latest[key]}\n").join("")
 }
 
-fn write_rows(edit history: List<Row>, rows: [Row]) {
-  write_lines(rows.map(row => "{row.source.spelling} {row.time.ms()} {row.value}\n").join(""))
-  history.extend(rows)
+fn write_to_both(edit history: List<Line>, lines: [Line]) {
+  write_lines(lines.map(line => "{line.source.spelling} {line.time} {line.value}\n").join(""))
+  history.extend(lines)
+}
+
+// `a` and `b` are the ends of the query's span, in either order.
+fn check_query(history: [Line], filter: Filter, a: Int, b: Int) {
+  (from, to) = (min(a, b), max(a, b))
+  expect output("query db {filter.arguments} --from {from} --to {to}")
+    == model_answer(history, filter, from, to)
+}
+
+fn check_everything(history: [Line]) {
+  expect output("query db") == model_answer(history, :everything, Int.min_value(), Int.max_value())
 }
 
 test "every query agrees with a plain list of what was written" (steps: Steps) with scenarios {
   set_time_limit(120s)
   with_tool(() => {
-    var history = List<Row>()
+    var history = List<Line>()
     write_lines("")
     for step in steps {
       match step {
-        :write(rows) => write_rows(edit history, rows)
+        :write(rows) => write_to_both(edit history, rows.map(row => row.line()))
         :write_and_seal(row) => {
-          write_rows(edit history, [row])
+          write_to_both(edit history, [row.line()])
           expect output("seal db") == ""
         }
         :merge => expect output("merge db") == ""
-        :query(filter, a, b) => {
-          (from, to) = (min(a.ms(), b.ms()), max(a.ms(), b.ms()))
-          expect output("query db {filter.arguments} --from {from} --to {to}")
-            == model_answer(history, filter, from, to)
-        }
+        :query(filter, a, b) => check_query(history, filter, a.ms(), b.ms())
       }
 
-      expect output("query db")
-        == model_answer(history, :everything, Int.min_value(), Int.max_value())
+      check_everything(history)
     }
   })
+}
+
+// ## The model, on full chunks
+
+// A time near where a chunk starts, in a series that has a sample at each time from 0.
+data Edge { chunk: Few, offset: Few }
+
+fn Edge.ms(self) -> Int { @chunk * chunks.max_samples + @offset }
+
+// Samples of one series from one edge to another, which may go backward. A sparse burst has every
+// other time, so that a later one can fall between its samples.
+data Burst { is_other_series: Bool, from: Edge, to: Edge, is_sparse: Bool }
+
+// The values count up from `first_value`, so a stale sample can't pass for the one that replaced
+// it.
+fn burst_lines(source: Source, from: Int, to: Int, stride: Int, first_value: Int) -> List<Line> {
+  step = if to < from { -stride } else { stride }
+  List.filled_by((to - from) / step + 1, at => {
+    Line { source, time: from + at * step, value: first_value + at }
+  })
+}
+
+fn write_bursts(edit history: List<Line>, bursts: [Burst]) {
+  var lines = List<Line>()
+  for burst in bursts {
+    source = if burst.is_other_series { Source.eu } else { :a }
+    stride = if burst.is_sparse { 2 } else { 1 }
+    lines += burst_lines(source, burst.from.ms(), burst.to.ms(), stride, history.size + lines.size)
+  }
+
+  write_to_both(edit history, lines)
+}
+
+type Bursts = List<Burst> where 1 <= it.size <= 2
+type Upkeep = nothing | seal | seal_and_merge
+data Round { bursts: Bursts, upkeep: Upkeep, filter: Filter, from: Edge, to: Edge }
+type Rounds = List<Round> where 1 <= it.size <= 5
+
+test "queries agree with the plain list when series fill chunks" (rounds: Rounds) with scenarios {
+  set_time_limit(120s)
+  with_tool(() => {
+    var history = List<Line>()
+    write_to_both(edit history, burst_lines(:a, 0, chunks.max_samples, 1, 0))
+    for round in rounds {
+      write_bursts(edit history, round.bursts)
+      check_query(history, round.filter, round.from.ms(), round.to.ms())
+      if round.upkeep is not :nothing { expect output("seal db") == "" }
+      if round.upkeep is :seal_and_merge { expect output("merge db") == "" }
+      check_query(history, round.filter, round.from.ms(), round.to.ms())
+      check_everything(history)
+    }
+  })
+}
+
+test "late and repeated samples at a full chunk's edge survive a seal and a merge" with scenarios {
+  set_time_limit(120s)
+
+  // The first write fills two chunks exactly, with the even times of 0..=478 and of 480..=958.
+  (from, to) = each((478, 478), (479, 479), (480, 480), (481, 477), (-1, 0), (958, 959), (239, 719))
+  is_first_sealed = each(false, true)
+  with_tool(() => {
+    var history = List<Line>()
+    write_to_both(edit history, burst_lines(:a, 0, 958, 2, 0))
+    if is_first_sealed { expect output("seal db") == "" }
+    expect run_command("query db --stats --from 478 --to 480").stderr.ends_with(" chunks=2\n")
+
+    write_to_both(edit history, burst_lines(:a, from, to, 1, history.size))
+    check_around_edge(history)
+    for command in ["seal db", "merge db"] {
+      expect output(command) == ""
+      check_around_edge(history)
+    }
+
+    // The block holds no replaced sample, and only its last chunk is short.
+    count = Set.of(history.map(line => line.time)).size
+    [block] = status() else panic("expected one block")
+    expect block.ends_with(" chunks={count.ceil_div(240)} samples={count}")
+  })
+}
+
+fn check_around_edge(history: [Line]) {
+  check_everything(history)
+  for time in 477..=481 { check_query(history, :host_a, time, time) }
 }
 
 // ## Crashes, races and damage
