@@ -31,22 +31,27 @@ data Previous { time: Int, step: Int = 0, value: Int = 0 }
 
 // Whatever the times and values, unpacking gives back exactly what was packed.
 pub proof fn unpacks_exactly(samples: [Sample]) {
-  require 1 <= samples.size <= max_samples, samples[0].time <= samples[samples.size - 1].time
+  require 1 <= samples.size <= max_samples
 
   claim pack(samples).unpack() is some(unpacked) and unpacked == samples
 }
 
-// The samples have to be in order of time, or the chunk's span won't cover them.
+// The samples may be in any order, though they pack best in order of time.
 pub fn pack(samples: [Sample]) -> Chunk {
-  require 1 <= samples.size <= max_samples, samples[0].time <= samples[samples.size - 1].time
+  require 1 <= samples.size <= max_samples
 
   claim never panics
   claim result.count == samples.size
-  claim result.span.first == samples[0].time and result.span.last == samples[samples.size - 1].time
+
+  // The span is the shortest that covers every sample.
+  claim every sample in samples { result.span.covers(sample.time) }
+  claim any sample in samples { sample.time == result.span.first }
+  claim any sample in samples { sample.time == result.span.last }
+
   claim samples_end(result.bits, samples.size) <= 8 * result.bits.size
   claim holds(result.bits, result.span.first, samples, samples.size)
 
-  span = Span { first: samples[0].time, last: samples[samples.size - 1].time }
+  span = Span.around(samples)
   var writer = low_bits.Writer.new(), previous = Previous { time: span.first }
   for at, sample in samples {
     invariant every bits: [u8] {

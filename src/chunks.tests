@@ -49,3 +49,9 @@ test "a chunk that's cut short is refused" {
     expect Chunk { ..chunk, bits: chunk.bits[..size] }.unpack() is none
   }
 }
+
+test "a chunk's span covers samples that are out of order" {
+  run = [sample(5, 1), sample(Int.max_value(), 2), sample(-9, 3), sample(5, 4), sample(4, 5)]
+  expect pack(run).span == Span { first: -9, last: Int.max_value() }
+  expect pack(run).unpack() == run[..]
+}

@@ -37,6 +37,14 @@ pub fn append(path: Path, extent: Extent?, written: [Series]) -> Extent? {
   claim after io.Appender.add(_, _) returned _ { io.Appender.sync called }
   claim if succeeds and result != extent { last io.Appender.sync returned _ }
 
+  // The log's span encloses what it had and each new chunk, and the record's encloses its chunks.
+  claim if succeeds and extent is some(earlier) {
+    result is some(grown) and grown.span.encloses(earlier.span)
+  }
+
+  claim if succeeds { encloses_all(result?.span, written) }
+  claim before bytes.encode<Header>(header) { encloses_all(header.span, written) }
+
   span = span_of(written) else return extent
   size = extent?.size else 0
   var log = io.open_appender(path)
@@ -51,8 +59,16 @@ pub fn append(path: Path, extent: Extent?, written: [Series]) -> Extent? {
   Extent { size: log.size, span: span.joined(extent?.span) }
 }
 
+spec fn encloses_all(span: Span?, written: [Series]) -> Bool {
+  every series in written {
+    every chunk in series.chunks { span is some(outer) and outer.encloses(chunk.span) }
+  }
+}
+
 // Returns none if there are no samples.
 fn span_of(written: [Series]) -> Span? {
+  claim encloses_all(result, written)
+
   var span: Span? = none
   for series in written {
     for chunk in series.chunks { span = chunk.span.joined(span) }

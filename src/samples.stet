@@ -8,7 +8,18 @@ pub data Span { first: Int, last: Int } where first <= last
 
 pub const all_time = Span { first: Int.min_value(), last: Int.max_value() }
 
-spec fn Span.covers(self, time: Int) -> Bool { @first <= time and time <= @last }
+pub spec fn Span.covers(self, time: Int) -> Bool { @first <= time and time <= @last }
+
+pub spec fn Span.encloses(self, inner: Span) -> Bool {
+  @first <= inner.first and inner.last <= @last
+}
+
+// A query that skips a span misses no time in any span that it encloses.
+pub proof fn skipping_is_safe(skipped: Span, inner: Span, asked: Span, time: Int) {
+  require skipped.encloses(inner), inner.covers(time)
+
+  claim if not skipped.overlaps(asked) { not asked.has(time) }
+}
 
 pub fn Span.has(self, time: Int) -> Bool {
   claim result == @covers(time)
@@ -30,8 +41,30 @@ pub fn Span.overlaps(self, other: Span) -> Bool {
 
 // Returns the shortest span that covers this one and, if there is one, the other.
 pub fn Span.joined(self, other: Span?) -> Span {
+  claim result.encloses(self)
+  claim if other is some(span) { result.encloses(span) }
+  claim result.first == @first or result.first == other?.first
+  claim result.last == @last or result.last == other?.last
+
   span = other else return self
   Span { first: min(@first, span.first), last: max(@last, span.last) }
+}
+
+// Returns the shortest span that covers the samples, whatever order they're in.
+pub fn Span.around(samples: [Sample]) -> Span {
+  require not samples.is_empty()
+
+  claim every sample in samples { result.covers(sample.time) }
+  claim any sample in samples { sample.time == result.first }
+  claim any sample in samples { sample.time == result.last }
+
+  var first = samples[0].time, last = samples[0].time
+  for sample in samples {
+    first = min(first, sample.time)
+    last = max(last, sample.time)
+  }
+
+  Span { first, last }
 }
 
 // Takes a series' samples in the order that they were written. Returns them in order of time, with
