@@ -44,11 +44,38 @@ fn Batch.add_spelling(edit self, spelling: Str) -> Int {
 }
 
 pub fn Batch.pack(take self) -> List<Series> {
+  // Each time that was written is in the span of one of its series' chunks.
+  spec entries = (old @written).entry_list()
+  claim result.size == entries.size
+  claim every at, entry in entries {
+    result[at].labels == entry.key and are_covered(entry.value, result[at].chunks)
+  }
+
   var packed = List<Series>()
   for (labels, written) in take @written.into_list() {
-    runs = samples.settle(written)
-    packed.push(Series { labels, chunks: runs.chunks(chunks.max_samples).map(chunks.pack) })
+    packed.push(Series { labels, chunks: pack_runs(samples.settle(written)) })
   }
 
   packed
+}
+
+fn pack_runs(settled: [Sample]) -> List<Chunk> {
+  claim are_covered(settled, result)
+
+  var packed = List<Chunk>()
+  for start in 0..settled.size by chunks.max_samples {
+    invariant every at in 0..min(start, settled.size) {
+      any chunk in packed { chunk.span.covers(settled[at].time) }
+    }
+
+    packed.push(chunks.pack(settled[start..min(start + chunks.max_samples, settled.size)]))
+  }
+
+  packed
+}
+
+spec fn are_covered(written: [Sample], packed: [Chunk]) -> Bool {
+  every sample in written {
+    any chunk in packed { chunk.span.covers(sample.time) }
+  }
 }

@@ -58,7 +58,22 @@ pub fn save<E>(
   summary else panic("a block needs at least one sample")
 }
 
+// Whether the block's span covers this time, or will once the waiting samples have been packed.
+spec fn Builder.will_cover(self, time: Int) -> Bool {
+  (@span is some(span) and span.covers(time)) or any sample in @unpacked { sample.time == time }
+}
+
 fn Builder.add(edit self, labels: Labels, samples: [Sample], output: fn([u8]) fails io.Error) {
+  claim if succeeds {
+    every sample in samples { @will_cover(sample.time) }
+  }
+
+  claim if succeeds {
+    every time: Int {
+      if (old self).will_cover(time) { @will_cover(time) }
+    }
+  }
+
   if @entry is some(entry) and entry.labels != labels {
     if labels < entry.labels { panic("a block's series have to come in order") }
     @end_series(output)
@@ -72,6 +87,21 @@ fn Builder.add(edit self, labels: Labels, samples: [Sample], output: fn([u8]) fa
 }
 
 fn Builder.end_chunk(edit self, output: fn([u8]) fails io.Error) {
+  claim if succeeds { @unpacked.is_empty() }
+  claim if succeeds {
+    every sample in old @unpacked {
+      @entry is some(entry)
+        and entry.chunks.last() is some(chunk)
+        and chunk.span.covers(sample.time)
+    }
+  }
+
+  claim if succeeds {
+    every time: Int {
+      if (old self).will_cover(time) { @will_cover(time) }
+    }
+  }
+
   if @unpacked.is_empty() { return }
 
   chunks.Chunk { span, count, bits } = chunks.pack(@unpacked)
@@ -92,8 +122,15 @@ fn Builder.end_series(edit self, output: fn([u8]) fails io.Error) {
   @contents.entries.push(place)
 }
 
-// Returns none if there were no samples.
+// Returns none if there were no samples. With `add`'s claims, this one says that a block's span
+// covers every sample that was added.
 fn Builder.finish(edit self, output: fn([u8]) fails io.Error) -> Summary? {
+  claim if succeeds {
+    every time: Int {
+      if (old self).will_cover(time) { result is some(summary) and summary.span.covers(time) }
+    }
+  }
+
   @end_series(output)
   for name, postings in replace(edit @index.by_name, Map()) {
     place = @put(bytes.encode(postings), output)
