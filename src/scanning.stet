@@ -1,5 +1,7 @@
 // Joins the chunks of several blocks and the log into each series' samples, in order of time.
 // Queries, seals and merges all read through here, so they agree on which value counts.
+part proofs/scanning
+
 import ./batch { Series }
 import ./block { Cursor, StoredChunk }
 import ./chunks { Chunk }
@@ -83,18 +85,66 @@ fn Piece.open(self, blocks: [Cursor]) -> List<Sample> {
 // one group have to be in memory together, and unless samples came late, that's a single chunk.
 // Each group's positions are ascending, which keeps its chunks in the order that they were written.
 fn overlapping_groups(spans: [Span]) -> List<List<Int>> {
+  // Each position is in exactly one group, once.
+  claim is_permutation(result.flat_map(group => group), range_list(0, spans.size))
+  claim are_positions(result, spans.size) and are_apart(result, spans)
+  claim every group in result { not group.is_empty() and group.is_sorted() }
+
   var by_start = List.filled_by(spans.size, at => Int(at))
   by_start.sort_by_int(at => spans[at].first)
 
   var groups = List<List<Int>>(), end = Int.min_value()
-  for at in by_start {
+  for done, at in by_start {
+    invariant groups.flat_map(group => group) == by_start[..done]
+    invariant every group in groups { not group.is_empty() }
+    invariant are_positions(groups, spans.size)
+    invariant every group in groups {
+      every member in group { spans[member].last <= end }
+    }
+
+    invariant every earlier in 0..groups.size - 1 {
+      every member in groups[earlier] {
+        every next in done..by_start.size { spans[member].last < spans[by_start[next]].first }
+      }
+    }
+
+    invariant are_apart(groups, spans)
+
     if groups.is_empty() or spans[at].first > end { groups.push([]) }
     groups[groups.size - 1].push(at)
     end = max(end, spans[at].last)
   }
 
-  for edit group in groups { group.sort() }
+  spec unsorted = groups
+  for done, edit group in groups {
+    invariant groups.size == unsorted.size
+    invariant every at in 0..groups.size { is_permutation(groups[at], unsorted[at]) }
+    invariant every at in 0..done { groups[at].is_sorted() }
+
+    group.sort()
+  }
+
+  proof reordering_keeps_members(groups, unsorted)
   groups
+}
+
+spec fn are_positions(groups: [List<Int>], count: Int) -> Bool {
+  every group in groups {
+    every at in group { 0 <= at < count }
+  }
+}
+
+// Whether each span of a group ends before every span of a later group begins.
+spec fn are_apart(groups: [List<Int>], spans: [Span]) -> Bool {
+  require are_positions(groups, spans.size)
+
+  every later in 0..groups.size {
+    every earlier in 0..later {
+      every a in groups[earlier] {
+        every b in groups[later] { spans[a].last < spans[b].first }
+      }
+    }
+  }
 }
 
 test "spans are grouped if they overlap, even by way of another" {
