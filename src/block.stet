@@ -35,13 +35,14 @@ pub fn Summary.file_size(self) -> Int { @contents.at + @contents.size }
 type Builder {
   size: Size = 0,
   contents: Contents = Contents {},
-  index: Index = Index {},
+  index: Index = Index.new(),
   entry: Entry? = none,         // The series that's being written.
   unpacked: List<Sample> = [],  // Its samples that don't fill a chunk yet.
   span: Span? = none,
   chunk_count: Size = 0,
   sample_count: Size = 0,
 }
+  claim @index.added.size == @contents.entries.size
 
 // Durably saves a block of the samples that `fill` adds. There has to be at least one, and they
 // have to come in order of labels and then of time.
@@ -115,10 +116,15 @@ fn Builder.end_chunk(edit self, output: fn([u8]) fails io.Error) {
 }
 
 fn Builder.end_series(edit self, output: fn([u8]) fails io.Error) {
+  // The index numbers the series in the order that their entries are written.
+  claim if succeeds and old @entry is some(entry) {
+    @index.added == old @index.added + [entry.labels]
+  }
+
   @end_chunk(output)
   entry = @entry.take() else return
-  @index.add(@contents.entries.size, entry.labels)
   place = @put(bytes.encode(entry), output)
+  @index.add(@contents.entries.size, entry.labels)
   @contents.entries.push(place)
 }
 
@@ -132,9 +138,9 @@ fn Builder.finish(edit self, output: fn([u8]) fails io.Error) -> Summary? {
   }
 
   @end_series(output)
-  for name, postings in replace(edit @index.by_name, Map()) {
-    place = @put(bytes.encode(postings), output)
-    @contents.postings[name] = place
+  for at in 0..@index.by_name.size {
+    place = @put(bytes.encode(@index.by_name.value_at(at)), output)
+    @contents.postings[@index.by_name.key_at(at)] = place
   }
 
   Summary {

@@ -63,6 +63,12 @@ pub proof fn order_is_ignored(a: [Label], b: [Label]) {
 pub fn Labels.value_of(self, name: Str) -> Str {
   from self
 
+  claim every label in @sorted {
+    if label.name == name { result == label.value }
+  }
+
+  claim result.is_empty() or any label in @sorted { label.name == name }
+
   label = @sorted.first_where(label => label.name == name) else return ""
   label.value
 }
