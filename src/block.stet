@@ -9,7 +9,7 @@
 import bytes { Bytes }
 import io
 import ./chunks
-import ./conditions { Query }
+import ./conditions { Condition, Query }
 import ./frames { Place }
 import ./index { Index, Postings }
 import ./labels { Labels }
@@ -176,18 +176,13 @@ pub type Cursor {
 
 pub fn select(take file: io.File, summary: Summary, query: Query) -> Cursor {
   contents = frames.read_value<Contents>(file, summary.contents)
-  count = contents.entries.size
-  var is_selected = List.filled(count, true)
-  for condition in query.conditions {
-    postings = match contents.postings.get(condition.name) {
-      some(place) => frames.read_value<Postings>(file, place)
-      none => Postings {}
-    }
-
-    meets = postings.meeting(condition, count) else fail frames.damaged(file)
-    for at in 0..count { is_selected[at] = is_selected[at] and meets[at] }
+  var by_name = Map<Text, Postings>()
+  for Condition { name, .. } in query.conditions {
+    place = contents.postings.get(name) else continue
+    by_name[name] = frames.read_value<Postings>(file, place)
   }
 
+  is_selected = index.select(query, by_name, contents.entries.size) else fail frames.damaged(file)
   var unread = List<Place>()
   for at, place in reverse contents.entries {
     if is_selected[at] { unread.push(place) }

@@ -1,7 +1,7 @@
 // A block's label index, which says which of the block's series have each label. A series is known
 // by its position in the block, so each block numbers only the series that it has.
 import bytes { Bytes }
-import ./conditions { Condition }
+import ./conditions { Condition, Query }
 import ./labels { Labels }
 
 // For one label name: each value that it has, and the series that have that value.
@@ -55,9 +55,58 @@ pub fn Index.add(edit self, series: Size, labels: Labels) {
   @added = proof_only(@added + [labels])
 }
 
+// A block's index selects exactly the series that the log would, by testing each one.
+pub proof fn selects_like_the_log(index: Index, query: Query) {
+  require index.added.size <= 1 << 48
+
+  claim select(query, index.by_name, index.added.size) is some(is_selected)
+    and is_selected.size == index.added.size
+    and every at, series in index.added { is_selected[at] == query.selects(series) }
+}
+
+// Says whether the query selects each of `count` series. `by_name` only needs the names that the
+// query mentions. Returns none if the postings name a series that isn't there.
+pub fn select(query: Query, by_name: Map<Text, Postings>, count: Size) -> List<Bool>? {
+  claim if result is some(is_selected) { is_selected.size == count }
+  claim every all: List<Labels> {
+    if all.size == count and are_enough(by_name, query, all) {
+      result is some(is_selected)
+        and every at, series in all { is_selected[at] == query.selects(series) }
+    }
+  }
+
+  var is_selected = List.filled(count, true)
+  for done, condition in query.conditions {
+    invariant every all: List<Labels> {
+      if all.size == count and are_enough(by_name, query, all) {
+        every at, series in all {
+          is_selected[at]
+            == every met in query.conditions[..done] { met.accepts(series.value_of(met.name)) }
+        }
+      }
+    }
+
+    meets = try match by_name.get(condition.name) {
+      some(postings) => postings.meeting(condition, count)
+      none => Postings {}.meeting(condition, count)
+    }
+
+    for at in 0..count { is_selected[at] = is_selected[at] and meets[at] }
+  }
+
+  is_selected
+}
+
+// Whether each name that the query mentions has its true postings.
+pub spec fn are_enough(by_name: Map<Text, Postings>, query: Query, all: [Labels]) -> Bool {
+  every condition in query.conditions {
+    (by_name.get(condition.name) else Postings {}).describe(condition.name, all)
+  }
+}
+
 // Says whether each of `count` series meets a condition on this label. It tests each value once,
 // however many series have it. Returns none if the postings name a series that isn't there.
-pub fn Postings.meeting(self, condition: Condition, count: Size) -> List<Bool>? {
+fn Postings.meeting(self, condition: Condition, count: Size) -> List<Bool>? {
   claim if result is some(meets) { meets.size == count }
   claim every all: List<Labels> {
     if all.size == count and @describe(condition.name, all) {

@@ -29,3 +29,11 @@ test "a posting for a series that isn't there is refused" {
   postings = Postings { by_value: Map.of_pairs([("1", [2])]) }
   expect postings.meeting(try conditions.parse("a=1"), 2) is none
 }
+
+test "a query is refused if any of its postings names a series that isn't there" {
+  var by_name = Map<Text, Postings>()
+  by_name["b"] = Postings { by_value: Map.of_pairs([("1", [2])]) }
+  query = Query { conditions: [try conditions.parse("a=1"), try conditions.parse("b=1")] }
+  expect select(query, by_name, 2) is none
+  expect select(query, by_name, 3) == [false, false, false]
+}

@@ -105,3 +105,43 @@ fn check_reads(query: Query, hosts: [Text], marked: [Marked]) {
 }
 
 fn share_a_time(a: Span, b: Span) -> Bool { max(a.first, b.first) <= min(a.last, b.last) }
+
+// ## The index, by way of a block's file
+
+type Name = a | b | c
+
+table Value | text: Str {
+  empty     | ""
+  one       | "1"
+  twelve    | "12"
+  like_one  | "1*"
+  any_char  | "?"
+}
+
+type Asked = List<(Name, conditions.Operator, Value)> where it.size <= 3
+
+fn found_series(query: Query) -> List<Text> {
+  var found = List<Text>()
+  _ = snapshot("db", query).scan((series, _) => found.push(series.text()))
+  found
+}
+
+test "a block selects the same series as the log that it was sealed from" (asked: Asked) {
+  var lines = batch.Batch.new()
+  for a in ["", "a=1,", "a=12,", "a=1*,"] {
+    for b in ["", "b=1,", "b=2,"] { lines.add_line("{a}{b}z=1 0 0") }
+  }
+
+  query = Query {
+    conditions: asked.map(((name, operator, value)) => {
+      conditions.Condition { name: name.name, operator, operand: value.text }
+    }),
+  }
+
+  var writer = open_or_create("db")
+  writer.write(lines.pack())
+  from_log = found_series(query)
+  writer.seal()
+  expect found_series(query) == from_log
+  expect found_series(Query {}).size == 12
+}
