@@ -4,15 +4,34 @@
 //   2    the command line is wrong, or the folder isn't a store
 //   3    a file is damaged, or couldn't be read or written
 import cli
+import file_changes
 import io
 import system
 import ./batch { Batch, Series }
+import ./block
 import ./conditions { Query }
 import ./frames
 import ./labels
+import ./log
 import ./manifest
 import ./samples { Span }
 import ./store
+
+// A log or a block is only ever removed by a commit, whose claims say when.
+claim never uses io.remove except [store.remove_file, file_changes.remove_temps]
+claim never uses store.remove_file except [store.Writer.commit]
+
+// These are the only ways that the program changes a file.
+claim never uses files except [
+  files.read,
+  io.lock,
+  io.make_folders,
+  file_changes.remove_temps,
+  log.append,
+  block.save,
+  manifest.Manifest.save,
+  store.remove_file,
+]
 
 // Stores whole-number measurements in series that are named by labels.
 type Command =
@@ -68,6 +87,10 @@ fn write(folder: Path) {
 }
 
 fn print_samples(folder: Path, condition_texts: [Text], options: QueryOptions) {
+  // A query changes no file, and doesn't wait for a writer's lock.
+  claim never uses files except [files.read]
+  claim io.lock never called
+
   query = Query {
     conditions: condition_texts.map(text => conditions.parse(text) else fail BadCondition { text }),
     span: Span { first: options.from else Int.min_value(), last: options.to else Int.max_value() },

@@ -152,6 +152,21 @@ test "files that have no manifest aren't written over" with scenarios {
   })
 }
 
+test "a writer removes only the logs and blocks that the manifest doesn't list" with scenarios {
+  others = ["notes.log", "1.log.bak", "2.blocks", "-3.block", "4", "manifest.old"]
+  leftovers = ["90.log", "91.block"]
+  with_tool(() => {
+    write_lines("a=1 1 1")
+    for name in others[..] + leftovers { write_file("db/{name}", "precious") }
+    expect output("merge db") == ""  // It has nothing to merge.
+    for name in leftovers { expect read_file("db/{name}") is none }
+
+    expect output("seal db") == ""
+    for name in others { expect read_file("db/{name}") == "precious" }
+    expect output("query db") == "a=1 1 1\n"
+  })
+}
+
 // ## A plain model
 
 // The rows are in the order that a query prints them. An empty cell is a label that's missing.

@@ -113,16 +113,24 @@ fn Writer.save_block(self, number: Size, sources: Manifest) -> block.Summary {
 fn Writer.commit(edit self, take next: Manifest) {
   claim before io.remove(_, _) { Manifest.save returned _ }
 
+  // What's removed has the name of a log or a block, and the saved manifest doesn't list it.
+  claim before remove_file(_, name) {
+    last Manifest.save(saved, _) returned _
+      and manifest.is_data_file(name)
+      and not saved.lists(name)
+  }
+
   next.save(@folder)
   @manifest = next
-
-  // A file that comes back after a power cut is removed by the next writer.
-  for name in @unlisted_files() { io.remove("{@folder}/{name}", durable: false) }
+  for name in @unlisted_files() { remove_file(@folder, name) }
 }
+
+// A file that comes back after a power cut is removed by the next writer.
+fn remove_file(folder: Path, name: Str) { io.remove("{folder}/{name}", durable: false) }
 
 fn Writer.unlisted_files(self) -> List<Text> {
   claim if succeeds {
-    every name in result { not @manifest.lists(name) }
+    every name in result { manifest.is_data_file(name) and not @manifest.lists(name) }
   }
 
   io.list_names(@folder).filter(name => manifest.is_data_file(name) and not @manifest.lists(name))
