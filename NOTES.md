@@ -7,6 +7,10 @@
 - **Whose hours are "every few hours"?** The samples'. The log is sealed once its samples span two
   hours, and the machine's clock is never read.
 - **Is old data ever dropped?** The spec has no retention, so nothing is.
+- **Does an older build have to read a newer store?** It's assumed not. Files now keep the checksums
+  of what they point to, and a build from before that calls such a store damaged. Older stores are
+  still read, but an older file that's swapped for a sound one of the same shape isn't noticed.
+  Whatever a seal or a merge rewrites gets the new checksums.
 
 ## Rules that must always hold
 1. Every sample that was accepted comes back exactly, however large the jump from the one before.
@@ -37,5 +41,7 @@
   merge after it failed, it says so, and the next write tries that again.
 - A query that meets damage stops with 3. What it printed first is right, but incomplete. Nothing
   repairs a damaged file, and it stops any seal or merge that needs it until it's restored.
+- A block or a log that's been replaced by another counts as damaged. The manifest is trusted if its
+  own checksum is right, so never restore it alone: a writer removes the files that it doesn't list.
 - In its folder, a store owns `manifest` and every `NUMBER.log` and `NUMBER.block`, and removes
   those that it no longer needs. A folder that has such files but no manifest is refused.

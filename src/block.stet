@@ -155,7 +155,7 @@ fn Builder.finish(edit self, output: fn([u8]) fails io.Error) -> Summary? {
 fn Builder.put(edit self, take contents: List<u8>, output: fn([u8]) fails io.Error) -> Place {
   frame = frames.wrap(contents)
   output(frame)
-  place = Place { at: @size, size: frame.size }
+  place = Place { at: @size, size: frame.size, checksum: frames.checksum_of(frame) }
   @size += frame.size
   place
 }

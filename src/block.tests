@@ -52,3 +52,22 @@ test "only chunks whose labels and span could match are selected" {
   expect selected(summary, ["zone=", "host~b*"]) == ["host=b,region=us -5 4"]
   expect selected(summary, ["zone=1"]).is_empty()
 }
+
+test "two chunks that have changed places are reported" {
+  summary = save("block", add => {
+    add(labels.parse("host=a"), [Sample { time: 0, value: 1 }])
+    add(labels.parse("host=b"), [Sample { time: 0, value: 2 }])
+  })
+
+  var cursor = select(io.open("block"), summary, Query {})
+  (a, b) = ((try cursor.advance()).chunks[0], (try cursor.advance()).chunks[0])
+  expect a.place.size == b.place.size
+  var swapped = io.read("block")
+  for offset in 0..a.place.size { swapped.swap(a.place.at + offset, b.place.at + offset) }
+  Fs.files["block"] = swapped
+
+  reopened = select(io.open("block"), summary, Query {})
+  for chunk in [a, b] {
+    expect reopened.open_chunk(chunk) fails frames.Damaged { .. }
+  }
+}

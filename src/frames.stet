@@ -1,4 +1,5 @@
-// Everything in a store's files is kept in frames: some bytes, and then their CRC-32C.
+// Everything in a store's files is kept in frames: some bytes, and then their CRC-32C. What points
+// to a frame keeps that checksum too, so a sound frame from somewhere else can't pass for it.
 import bytes { Bytes }
 import crc
 import io
@@ -8,8 +9,9 @@ const checksum_size = 4
 // The file doesn't hold what the store wrote there.
 pub data Damaged { file: Text }
 
-// Where a frame is in its file. The size includes the checksum.
-pub data Place { at: Size, size: Size }
+// Where a frame is in its file. The size includes the checksum. A store's first format had no
+// `checksum` here, and nothing points to the manifest.
+pub data Place { at: Size, size: Size, checksum: u32? = none }
 
 pub fn wrap(take contents: List<u8>) -> List<u8> {
   contents.put_le32(crc.crc32c(0, contents))
@@ -24,10 +26,13 @@ pub fn unwrap(take frame: List<u8>) -> List<u8>? {
   frame
 }
 
+pub fn checksum_of(frame: [u8]) -> u32? { frame.le32(frame.size - checksum_size) }
+
 pub fn damaged(file: io.File) -> Damaged { Damaged { file: file.name } }
 
 pub fn read(file: io.File, place: Place) -> List<u8> {
   frame = file.read_exact(place.at, place.size) else fail damaged(file)
+  if place.checksum is not none and place.checksum != checksum_of(frame) { fail damaged(file) }
   unwrap(frame) else fail damaged(file)
 }
 

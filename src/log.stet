@@ -8,6 +8,7 @@
 // order that the headers introduce them. So a write reads only headers, and a query skips the runs
 // of any record that's outside its span.
 import bytes { Bytes }
+import crc
 import io
 import ./batch { Series }
 import ./chunks { Chunk }
@@ -19,9 +20,10 @@ import ./samples { Span }
 const prefix_size = 8
 
 // The part of the log that counts. Any bytes after `size` are from a write that didn't finish.
-pub data Extent { size: Size, span: Span }
+// `checksum` covers all of its headers, and is none in a store's first format.
+pub data Extent { size: Size, span: Span, checksum: u32? = none }
 
-data Header { new_series: List<Labels>, span: Span, runs_size: Size }
+data Header { new_series: List<Labels>, span: Span, runs_size: Size, runs_checksum: u32? = none }
 
 Header is Bytes { is_saved = true }
 
@@ -46,17 +48,16 @@ pub fn append(path: Path, extent: Extent?, written: [Series]) -> Extent? {
   claim before bytes.encode<Header>(header) { encloses_all(header.span, written) }
 
   span = span_of(written) else return extent
-  size = extent?.size else 0
   var log = io.open_appender(path)
   var numbers = Map<Labels, Size>()
-  each_header(log.file, size, (header, _) => {
+  var checksum = each_header(log.file, extent, (header, _) => {
     for series in header.new_series { numbers[series] = numbers.size }
   })
 
-  log.cut_to(size)
-  log.add(record(written, span, numbers))
+  log.cut_to(extent?.size else 0)
+  log.add(record(written, span, numbers, edit checksum))
   log.sync()
-  Extent { size: log.size, span: span.joined(extent?.span) }
+  Extent { size: log.size, span: span.joined(extent?.span), checksum }
 }
 
 spec fn encloses_all(span: Span?, written: [Series]) -> Bool {
@@ -77,8 +78,13 @@ fn span_of(written: [Series]) -> Span? {
   span
 }
 
-// `numbers` has the series that the log has already.
-fn record(written: [Series], span: Span, numbers: Map<Labels, Size>) -> List<u8> {
+// `numbers` has the series that the log has already. The new header is added to `checksum`.
+fn record(
+  written: [Series],
+  span: Span,
+  numbers: Map<Labels, Size>,
+  edit checksum: u32,
+) -> List<u8> {
   var new_series = List<Labels>(), runs = List<Run>()
   for series in written {
     known = numbers.get(series.labels)
@@ -92,14 +98,17 @@ fn record(written: [Series], span: Span, numbers: Map<Labels, Size>) -> List<u8>
   }
 
   runs_frame = frames.wrap(bytes.encode(runs))
-  header_frame = frames.wrap(bytes.encode(Header { new_series, span, runs_size: runs_frame.size }))
+  runs_checksum = frames.checksum_of(runs_frame)
+  header = bytes.encode(Header { new_series, span, runs_size: runs_frame.size, runs_checksum })
+  checksum = crc.crc32c(checksum, header)
+  header_frame = frames.wrap(header)
   concat([u64(header_frame.size).le_bytes(), header_frame, runs_frame])
 }
 
 // Returns the chunks that could match the query, still packed, and in order of their labels.
 pub fn select(file: io.File, extent: Extent, query: Query) -> List<Series> {
   var by_number = List<Series?>()  // It has a none for each series that isn't selected.
-  each_header(file, extent.size, (header, runs_place) => {
+  _ = each_header(file, extent, (header, runs_place) => {
     for labels in header.new_series {
       by_number.push(if query.selects(labels) { Series { labels, chunks: [] } } else { none })
     }
@@ -123,22 +132,29 @@ pub fn select(file: io.File, extent: Extent, query: Query) -> List<Series> {
   selected
 }
 
-// Visits each record in the first `size` bytes, with the place of its runs.
-fn each_header<E>(file: io.File, size: Size, visit: fn(Header, Place) fails E) {
+// Visits each record of the extent, with the place of its runs, and returns the headers' checksum.
+// That's tested last, so don't act on what was visited until this returns.
+fn each_header<E>(file: io.File, extent: Extent?, visit: fn(Header, Place) fails E) -> u32 {
+  size = extent?.size else 0
   if file.size() < size { fail frames.damaged(file) }
 
-  var at: Size = 0
+  var at: Size = 0, checksum: u32 = 0
   while at < size {
     // No checksum covers the prefix, so it's tested before that much memory is set aside.
     header_size = file.read_exact(at, prefix_size)?.le64(0) else fail frames.damaged(file)
     header_at = at + prefix_size
     if header_at > size or header_size > u64(size - header_at) { fail frames.damaged(file) }
 
-    header = frames.read_value<Header>(file, Place { at: header_at, size: Int(header_size) })
+    encoded = frames.read(file, Place { at: header_at, size: Int(header_size) })
+    checksum = crc.crc32c(checksum, encoded)
+    header = bytes.try_decode<Header>(encoded) else fail frames.damaged(file)
     runs_at = header_at + Int(header_size)
     if header.runs_size > size - runs_at { fail frames.damaged(file) }
 
-    visit(header, Place { at: runs_at, size: header.runs_size })
+    visit(header, Place { at: runs_at, size: header.runs_size, checksum: header.runs_checksum })
     at = runs_at + header.runs_size
   }
+
+  if extent?.checksum is some(expected) and expected != checksum { fail frames.damaged(file) }
+  checksum
 }

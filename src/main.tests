@@ -447,6 +447,41 @@ test "damage to any byte of any file is reported" with scenarios {
   })
 }
 
+// Every frame of the other file is sound, and is where the first file had one.
+test "a file that's been replaced by another of the same shape is reported" with scenarios {
+  name = each("2.block", "3.log")
+  other_lines = each("a=1 1 2", "a=2 1 1")
+  with_tool(() => {
+    for (folder, lines) in [("db", "a=1 1 1"), ("other", other_lines)] {
+      expect output("write {folder}", lines) == "" and output("seal {folder}") == ""
+      expect output("write {folder}", lines) == ""
+    }
+
+    other = read_file_bytes("other/{name}") else panic("{name} is missing")
+    expect other.size == read_file_bytes("db/{name}")?.size
+    write_file("db/{name}", other)
+    expect run_command("query db") == refusal(3, "db/{name} is damaged")
+  })
+}
+
+// This store was written before a frame's checksum was also kept in what points to it.
+const first_format = embed "golden/first_format/"
+
+test "a store in the first format can be read, added to, sealed and merged" with scenarios {
+  with_tool(() => {
+    for (name, contents) in first_format { write_file("db/{name}", contents) }
+    in_eu = "host=a,region=eu 1 11\nhost=a,region=eu 2 -9223372036854775808\n"
+    expect output("query db") == "{in_eu}host=b 1 30\nhost=c 3 40\n"
+
+    write_lines("host=c 4 50")
+    for command in ["write db", "seal db", "merge db"] {
+      expect output(command) == ""
+      expect output("query db") == "{in_eu}host=b 1 30\nhost=c 3 40\nhost=c 4 50\n"
+      expect output("query db region=eu") == in_eu
+    }
+  })
+}
+
 test "a missing file is reported" with scenarios {
   file = each("db/2.block", "db/7.log")
   with_tool(() => {
