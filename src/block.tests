@@ -71,3 +71,11 @@ test "two chunks that have changed places are reported" {
     expect reopened.open_chunk(chunk) fails frames.Damaged { .. }
   }
 }
+
+test "a chunk that has too few bits for its count is reported" {
+  summary = saved()
+  var cursor = select(io.open("block"), summary, Query {})
+  short = (try cursor.advance()).chunks[2]
+  expect cursor.open_chunk(short).size == 20
+  expect cursor.open_chunk(StoredChunk { ..short, count: 240 }) fails frames.Damaged { .. }
+}

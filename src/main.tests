@@ -447,6 +447,34 @@ test "damage to any byte of any file is reported" with scenarios {
   })
 }
 
+// A new block has new checksums, so damage that got into it would never be reported.
+test "a seal or a merge doesn't turn damage into samples, or drop what's damaged" with scenarios {
+  set_time_limit(120s)
+  (command, file) = each(("seal db", "db/7.log"), ("merge db", "db/2.block"))
+  with_tool(() => {
+    fill_store()
+    answer = output(query_of_every_byte)
+    files = main_host().edit_disk(disk => copy disk.files)
+    whole = read_file_bytes(file) else panic("{file} is missing")
+    for at in 0..whole.size {
+      main_host().edit_disk(disk => disk.files = files)
+      var flipped = copy whole
+      flipped[at] ^= u8(1) << (at % 8)
+      write_file(file, flipped)
+      result = run_command(command)
+
+      // A merge doesn't read a block's postings, but makes new ones from its entries.
+      if command != "merge db" or result.exit_code != 0 {
+        expect result == refusal(3, "{file} is damaged")
+        expect read_file_bytes(file) == flipped
+        write_file(file, whole)
+      }
+
+      expect output(query_of_every_byte) == answer
+    }
+  })
+}
+
 // Every frame of the other file is sound, and is where the first file had one.
 test "a file that's been replaced by another of the same shape is reported" with scenarios {
   name = each("2.block", "3.log")
