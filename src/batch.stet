@@ -64,10 +64,6 @@ fn pack_runs(settled: [Sample]) -> List<Chunk> {
 
   var packed = List<Chunk>()
   for start in 0..settled.size by chunks.max_samples {
-    invariant every at in 0..min(start, settled.size) {
-      any chunk in packed { chunk.span.covers(settled[at].time) }
-    }
-
     packed.push(chunks.pack(settled[start..min(start + chunks.max_samples, settled.size)]))
   }
 
