@@ -41,26 +41,49 @@ In one trial, 20 million samples in 10,000 series took 7 s to write, 46 MB on di
 A write holds its input in memory, which was 350 MB there, while the query needed 13 MB.
 
 ## What's proved
+No proof follows data into a file and back, so that trip is only tested for each of these.
+
 - A chunk unpacks to exactly the times and values that were packed, however large the jumps.
 - Two lists of labels name the same series exactly when they differ only in order, and a list is
   refused exactly when it repeats a name. Reading and printing labels as text is only tested.
-- Putting a series' samples in order keeps every time once, with the value that was written last.
-  Gathering them from the blocks and the log in the order written is only tested.
-- The test that decides whether a block or a chunk is skipped says that two spans overlap exactly
-  when they share a time.
+- Spans cover what's in them. A chunk's is the shortest that covers its samples, and each time in a
+  write is in the span of one of its series' chunks. The span of a log's record encloses its chunks'
+  spans, and the log's encloses those and what it had before. A block's builder gives it a span that
+  covers every sample that was added.
+- The test that decides whether a block, a record or a chunk is skipped says that two spans overlap
+  exactly when they share a time. That queries use it in the right places is only tested.
+- A block's label index selects exactly the series that testing each one would, as the log does,
+  for any conditions. Both use one test of a value, so what each operator and pattern accepts is
+  only tested. So is finding the selected series' entries in the block.
+- When a series' chunks are grouped for reading, each is in exactly one group, each group ends
+  before the next begins, and a group keeps its chunks in the order given. Putting a group's samples
+  in order keeps every time once, with the value that came last. Gathering the chunks from the
+  blocks and the log in the order written, and reading each group in turn, is only tested.
 - A write syncs the log before it saves the manifest that counts its samples, and succeeds only if
-  that save did. A seal or a merge saves its block before the manifest that lists it.
+  that save did. A seal or a merge saves its block before it saves the manifest. Which blocks that
+  manifest lists is only tested.
+- Apart from unfinished saves, a file is removed only just after a manifest has been saved that
+  doesn't list it, and only if it's named like a log or a block. Which names count as either is only
+  tested.
+- A query changes no file, and doesn't take the writers' lock.
 
 ## What's checked as it runs
-- All that's read from a store's files is checked against a CRC-32C.
-- A block's chunk is opened only if its span overlaps the query's.
+- All that's read from a store's files is checked against a CRC-32C, except the size before a log's
+  header, which fails that header's check if it's wrong. The manifest keeps checksums that lead to
+  every other part, so a sound part from another place or another file is refused too.
+- A block's chunk is unpacked only if its span overlaps the query's.
 
 ## What's only tested
-- Queries give the same answers as a plain list of what was written, across seals and merges, and
-  open only the chunks whose labels and span could match.
+- Queries give the same answers as a plain list of what was written, across seals and merges. That
+  includes late and repeated samples at the edges of full chunks.
+- A query reads only the files whose span could match, and of a block, only the chunks whose labels
+  and span could. The test watches the disk. In the log it reads every header, and all the chunks of
+  each write whose span could match, since they share a checksum, but unpacks only those that could.
 - A kill, a power cut or a failing disk at any file operation leaves a command done whole or not at
   all. Two commands at once act as if one ran after the other.
-- Damage to any byte that a query reads is reported.
+- Damage to any byte that a query reads is reported, and a seal or a merge never turns it into
+  samples.
+- A store in the first format, which had fewer checksums, is still read.
 - When seals and merges fall due.
 
 ## The code
