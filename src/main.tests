@@ -519,6 +519,28 @@ test "a missing file is reported" with scenarios {
   })
 }
 
+test "a manifest that's restored alone doesn't cost the blocks made since" with scenarios {
+  with_tool(() => {
+    write_lines("a=1 1 1")
+    expect output("seal db") == ""
+    older = read_file_bytes("db/manifest") else panic("there's no manifest")
+    for time in [2, 3] {
+      write_lines("a=1 {time} 1")
+      expect output("seal db") == ""
+    }
+
+    latest = read_file_bytes("db/manifest") else panic("there's no manifest")
+    write_file("db/manifest", older)
+    for command in ["write db", "seal db", "merge db", "query db", "status db"] {
+      expect run_command(command, input: "a=1 4 1")
+        == refusal(3, "the manifest doesn't account for 6.block, so it may be an old one")
+    }
+
+    write_file("db/manifest", latest)
+    expect output("query db") == "a=1 1 1\na=1 2 1\na=1 3 1\n"
+  })
+}
+
 test "a damaged block isn't merged away, and doesn't stop samples being stored" with scenarios {
   with_tool(() => {
     fill_store()
