@@ -541,6 +541,38 @@ test "a manifest that's restored alone doesn't cost the blocks made since" with 
   })
 }
 
+type Actions = List<Action> where it.size <= 8
+
+fn run_all(actions: [Action]) {
+  for action in actions { _ = output(action.arguments, action.input) }
+}
+
+fn listed_blocks() -> List<Text> { status().filter(line => line.contains(".block")) }
+
+test "any manifest from before a seal or a merge is refused, and no file is touched" (
+  earlier: Actions,
+  later: Actions,
+) with scenarios {
+  set_time_limit(120s)
+  with_tool(() => {
+    write_lines("")
+    run_all(earlier)
+    older = read_file_bytes("db/manifest") else panic("there's no manifest")
+    older_blocks = listed_blocks()
+    run_all(later)
+    if listed_blocks() == older_blocks { run_all([Action.write, :seal]) }
+
+    write_file("db/manifest", older)
+    files = main_host().edit_disk(disk => copy disk.files)
+    for action in Action.all {
+      result = run_command(action.arguments, input: action.input)
+      expect main_host().edit_disk(disk => copy disk.files) == files
+      expect result.exit_code == 3 and result.stdout == ""
+      expect result.stderr.starts_with("metrics: the manifest doesn't account for ")
+    }
+  })
+}
+
 test "a damaged block isn't merged away, and doesn't stop samples being stored" with scenarios {
   with_tool(() => {
     fill_store()
