@@ -41,7 +41,10 @@
   merge after it failed, it says so, and the next write tries that again.
 - A query that meets damage stops with 3. What it printed first is right, but incomplete. Nothing
   repairs a damaged file, and it stops any seal or merge that needs it until it's restored.
-- A block or a log that's been replaced by another counts as damaged. The manifest is trusted if its
-  own checksum is right, so never restore it alone: a writer removes the files that it doesn't list.
+- A block or a log that's been replaced by another counts as damaged.
+- Every command stops with 3, and changes nothing, if the folder has a log or a block that the
+  manifest doesn't list and an interrupted command couldn't have left. So a manifest from before a
+  seal or a merge is refused. Put back the right manifest, or move that file away. One that's only
+  behind by some writes isn't noticed, and those writes are lost.
 - In its folder, a store owns `manifest` and every `NUMBER.log` and `NUMBER.block`, and removes
   those that it no longer needs. A folder that has such files but no manifest is refused.

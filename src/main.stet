@@ -2,7 +2,7 @@
 //
 //   1    a line of input was refused, so nothing was stored
 //   2    the command line is wrong, or the folder isn't a store
-//   3    a file is damaged, or couldn't be read or written
+//   3    a file is damaged or out of place, or couldn't be read or written
 import cli
 import file_changes
 import io
@@ -163,6 +163,9 @@ fn main() -> u8 {
       store.NotAStore(:no_manifest) => report(2, "there's no store in that folder")
       store.NotAStore(:stray_files) => report(2, "the folder has a store's files, but no manifest")
       frames.Damaged(damaged) => report(3, "{damaged.file} is damaged")
+      manifest.Unaccounted(found) => {
+        report(3, "the manifest doesn't account for {found.file}, so it may be an old one")
+      }
       io.Error(failure) => report(3, failure.unquoted())
     }
   }

@@ -119,7 +119,7 @@ test "short blocks are merged into longer ones, as series come and go" with scen
 
     before = output("query db")
     expect output("merge db") == ""
-    expect status() == ["50.block from=0 to=207200000 series=12 chunks=12 samples=42"]
+    expect status() == ["57.block from=0 to=207200000 series=12 chunks=12 samples=42"]
     expect output("query db") == before
   })
 }
@@ -154,8 +154,10 @@ test "files that have no manifest aren't written over" with scenarios {
 
 test "a writer removes only the logs and blocks that the manifest doesn't list" with scenarios {
   others = ["notes.log", "1.log.bak", "2.blocks", "-3.block", "4", "manifest.old"]
-  leftovers = ["90.log", "91.block"]
+  leftovers = ["1.log", "4.block", "5.block"]  // They're from a seal, the next one and a merge.
   with_tool(() => {
+    write_lines("a=1 1 0")
+    expect output("seal db") == ""
     write_lines("a=1 1 1")
     for name in others[..] + leftovers { write_file("db/{name}", "precious") }
     expect output("merge db") == ""  // It has nothing to merge.
@@ -164,6 +166,17 @@ test "a writer removes only the logs and blocks that the manifest doesn't list" 
     expect output("seal db") == ""
     for name in others { expect read_file("db/{name}") == "precious" }
     expect output("query db") == "a=1 1 1\n"
+  })
+}
+
+test "a file that the store hasn't numbered yet is reported, and isn't removed" with scenarios {
+  name = each("2.log", "4.block", "90.log", "91.block", "20270106.log")
+  with_tool(() => {
+    write_lines("a=1 1 1")
+    write_file("db/{name}", "precious")
+    expect run_command("write db", input: "a=1 2 2")
+      == refusal(3, "the manifest doesn't account for {name}, so it may be an old one")
+    expect read_file("db/{name}") == "precious"
   })
 }
 
@@ -396,6 +409,22 @@ test "whatever fails in the first write, it can be run again" with scenarios {
   })
 }
 
+test "what interrupted commands leave is never taken for a sign of an old manifest" with scenarios {
+  set_time_limit(120s)
+  with_tool(() => {
+    fill_store()
+    simulate(() => {
+      for action in [Action.seal, :write, :merge, :seal] {
+        _ = run_command(action.arguments, input: action.input)
+      }
+    })
+
+    main_host().power_loss()
+    expect output("query db --to 0") == "host=a 0 3\npod=p0 0 1\n"
+    expect output("merge db") == ""
+  })
+}
+
 test "two commands at once act as if one ran after the other" with scenarios {
   set_time_limit(120s)
   first = each(Action.all)
@@ -533,7 +562,7 @@ test "a manifest that's restored alone doesn't cost the blocks made since" with 
     write_file("db/manifest", older)
     for command in ["write db", "seal db", "merge db", "query db", "status db"] {
       expect run_command(command, input: "a=1 4 1")
-        == refusal(3, "the manifest doesn't account for 6.block, so it may be an old one")
+        == refusal(3, "the manifest doesn't account for 4.block, so it may be an old one")
     }
 
     write_file("db/manifest", latest)

@@ -19,6 +19,15 @@ pub data Manifest {
 
 Manifest is Bytes { is_saved = true }
 
+// The folder has a log or a block that no interrupted command could have left beside this manifest.
+pub data Unaccounted { file: Text }
+
+// A seal and a merge give the next block different numbers, so that a finished seal can't pass for
+// an interrupted merge. Either one uses up both numbers.
+pub fn Manifest.seal_number(self) -> Size { @next_number }
+
+pub fn Manifest.merge_number(self) -> Size { @next_number + 1 }
+
 pub fn Manifest.log_name(self) -> Text { "{@log_number}.log" }
 
 pub fn block_name(number: Int) -> Text { "{number}.block" }
@@ -28,13 +37,47 @@ pub fn Manifest.lists(self, name: Str) -> Bool {
 }
 
 // Whether the store could have made a file of this name, other than the manifest.
-pub fn is_data_file(name: Str) -> Bool {
-  (number, extension) = name.cut('.')
-  number.to_u64() is not none and extension is some("log" | "block")
+pub fn is_data_file(name: Str) -> Bool { number_of(name) is not none }
+
+fn number_of(name: Str) -> Int? {
+  (digits, some("log" | "block")) = name.cut('.') else return none
+  digits.parse_digits(10)
 }
 
-// Returns none if the folder has no manifest.
+// Finds a file among the folder's `names` that may have samples which the listed files don't.
+fn Manifest.find_unaccounted(self, names: [Text]) -> Text? {
+  present = Set.of(names)
+  has_log = present.has(@log_name())
+  has_all_listed =
+    (has_log or @log is none) and @blocks.all(listed => present.has(block_name(listed.number)))
+
+  for name in names {
+    number = number_of(name) else continue
+    if @lists(name) { continue }
+
+    // An interrupted command leaves the files that it replaced, or a block whose sources remain.
+    is_leftover = number < @next_number
+      or name == block_name(@merge_number())
+      or (name == block_name(@seal_number()) and has_log)
+    if not (is_leftover and has_all_listed) { return name }
+  }
+
+  none
+}
+
+// Returns none if the folder has no manifest. One that's older than the folder's blocks is refused,
+// since a query would miss their samples and a writer would remove them.
 pub fn load(folder: Path) -> Manifest? {
+  loop {
+    found = try read(folder)
+    file = found.find_unaccounted(io.list_names(folder)) else return found
+
+    // A writer may have moved on since the manifest was read.
+    if read(folder) == found { fail Unaccounted { file } }
+  }
+}
+
+fn read(folder: Path) -> Manifest? {
   file = io.open("{folder}/manifest") catch io.Error { reason: :missing, .. } { return none }
   frames.read_value<Manifest>(file, frames.Place { at: 0, size: file.size() })
 }

@@ -79,12 +79,12 @@ pub fn Writer.seal(edit self) {
 
   if @manifest.log is none { return }
 
-  number = @manifest.next_number
+  number = @manifest.seal_number()
   summary = @save_block(number, Manifest { ..@manifest, blocks: [] })
   @commit(Manifest {
     blocks: @manifest.blocks + [Block { number, level: 0, summary }],
-    next_number: number + 2,
-    log_number: number + 1,
+    next_number: @manifest.next_number + 2,
+    log_number: @manifest.next_number + 1,
     log: none,
   })
 }
@@ -92,14 +92,14 @@ pub fn Writer.seal(edit self) {
 fn Writer.merge(edit self, merge: schedule.Merge) {
   claim before Manifest.save(_, _) { io.save_with returned _ }
 
-  number = @manifest.next_number
+  number = @manifest.merge_number()
   sources = Manifest { blocks: @manifest.blocks[merge.from..merge.to] }
   highest = sources.blocks.map(source => source.level).max() else panic("a merge has two blocks")
   merged = Block { number, level: highest + 1, summary: @save_block(number, sources) }
   @commit(Manifest {
     ..@manifest,
     blocks: @manifest.blocks[..merge.from] + [merged] + @manifest.blocks[merge.to..],
-    next_number: number + 1,
+    next_number: @manifest.next_number + 2,
   })
 }
 
