@@ -153,7 +153,7 @@ test "files that have no manifest aren't written over" with scenarios {
 }
 
 test "a writer removes only the logs and blocks that the manifest doesn't list" with scenarios {
-  others = ["notes.log", "1.log.bak", "2.blocks", "-3.block", "4", "manifest.old"]
+  others = ["notes.log", "1.log.bak", "2.blocks", "-3.block", "4", "manifest.old", "01.log"]
   leftovers = ["1.log", "4.block", "5.block"]  // They're from a seal, the next one and a merge.
   with_tool(() => {
     write_lines("a=1 1 0")
