@@ -46,5 +46,6 @@
   manifest doesn't list and an interrupted command couldn't have left. So a manifest from before a
   seal or a merge is refused. Put back the right manifest, or move that file away. One that's only
   behind by some writes isn't noticed, and those writes are lost.
-- In its folder, a store owns `manifest` and every `NUMBER.log` and `NUMBER.block`, and removes
-  those that it no longer needs. A folder that has such files but no manifest is refused.
+- In its folder, a store owns `manifest` and every `NUMBER.log` and `NUMBER.block` with no leading
+  zero, and removes those that it no longer needs. A folder that has such files but no manifest is
+  refused.

@@ -41,7 +41,8 @@ pub fn is_data_file(name: Str) -> Bool { number_of(name) is not none }
 
 fn number_of(name: Str) -> Int? {
   (digits, some("log" | "block")) = name.cut('.') else return none
-  digits.parse_digits(10)
+  number = try digits.parse_digits(10)
+  if digits == "{number}" { number } else { none }  // The store writes no leading zeros.
 }
 
 // Finds a file among the folder's `names` that may have samples which the listed files don't.
