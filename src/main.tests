@@ -144,6 +144,12 @@ test "a wrong command line is refused" with scenarios {
   })
 }
 
+test "a file isn't a store" with scenarios {
+  scenarios.run(main, autostart: false, files: [("db", "precious")], () => {
+    expect run_command("query db") == refusal(2, "there's no store in that folder")
+  })
+}
+
 test "files that have no manifest aren't written over" with scenarios {
   scenarios.run(main, autostart: false, files: [("db/1.log", "precious")], () => {
     expect run_command("write db", input: "a=1 1 1")
