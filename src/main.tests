@@ -144,9 +144,12 @@ test "a wrong command line is refused" with scenarios {
   })
 }
 
-test "a file isn't a store" with scenarios {
+test "a file isn't a store, for any command, and nor is a path through one" with scenarios {
+  command = each("write", "query", "seal", "merge", "status")
+  path = each("db", "db/", "db/below")
   scenarios.run(main, autostart: false, files: [("db", "precious")], () => {
-    expect run_command("query db") == refusal(2, "there's no store in that folder")
+    expect run_command("{command} {path}") == refusal(2, "there's no store in that folder")
+    expect read_file("db") == "precious"
   })
 }
 
