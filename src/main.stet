@@ -160,7 +160,9 @@ fn main() -> u8 {
     return match e {
       BadLine(line) => report(1, "line {line.number}: {line.message}. Nothing was stored")
       BadCondition(bad) => report(2, "\"{bad.text}\" isn't a condition, such as host=a")
-      store.NotAStore(:no_manifest) => report(2, "there's no store in that folder")
+      store.NotAStore(:no_manifest) | io.Error { reason: :not_folder, .. } => {
+        report(2, "there's no store in that folder")
+      }
       store.NotAStore(:stray_files) => report(2, "the folder has a store's files, but no manifest")
       frames.Damaged(damaged) => report(3, "{damaged.file} is damaged")
       manifest.Unaccounted(found) => {
