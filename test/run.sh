@@ -28,3 +28,10 @@ diff extremes out
 expect_exit 0 "$PROGRAM" seal db
 expect_exit 0 "$PROGRAM" query db
 diff extremes out
+
+# Output that can't be written is a failing disk.
+if [ -w /dev/full ]; then
+  for command in query status; do
+    expect_exit 3 sh -c '"$0" "$1" db > /dev/full' "$PROGRAM" "$command"
+  done
+fi
