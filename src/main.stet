@@ -125,15 +125,17 @@ fn merge(folder: Path) {
 
 fn print_status(folder: Path) {
   listed = store.read_manifest(folder)
-  for manifest.Block { number, summary, .. } in listed.blocks {
-    file = file_status(manifest.block_name(number), summary.span, summary.file_size())
-    counts = "series={summary.series} chunks={summary.chunks} samples={summary.samples}"
-    Console.print("{file} {counts}")
-  }
+  io.with_stdout(print => {
+    for manifest.Block { number, summary, .. } in listed.blocks {
+      file = file_status(manifest.block_name(number), summary.span, summary.file_size())
+      counts = "series={summary.series} chunks={summary.chunks} samples={summary.samples}"
+      print("{file} {counts}\n")
+    }
 
-  if listed.log is some(extent) {
-    Console.print(file_status(listed.log_name(), extent.span, extent.size))
-  }
+    if listed.log is some(extent) {
+      print("{file_status(listed.log_name(), extent.span, extent.size)}\n")
+    }
+  })
 }
 
 fn file_status(name: Str, span: Span, size: Int) -> Text {
