@@ -548,6 +548,24 @@ test "a store in the first format can be read, added to, sealed and merged" with
   })
 }
 
+// The proof of unpacking holds for any widths, and a round trip for any checksum. Only files from
+// an earlier build show that those haven't changed. This one's samples use every width of code.
+const second_format = embed "golden/second_format/"
+
+fn doubling_lines(series: Str) -> Text {
+  List.filled_by(63, at => "{series} {at * at} {(-2).pow(at)}\n").join("")
+}
+
+test "a store in today's format is read exactly, whatever the widths of its codes" with scenarios {
+  with_tool(() => {
+    for (name, contents) in second_format { write_file("db/{name}", contents) }
+    in_block = doubling_lines("host=a,region=eu")
+    in_log = doubling_lines("host=b") + "host=b 5000 7\n"
+    expect output("query db") == in_block + in_log
+    expect output("query db region=eu") == in_block
+  })
+}
+
 test "a missing file is reported" with scenarios {
   file = each("db/2.block", "db/7.log")
   with_tool(() => {
