@@ -117,7 +117,8 @@ fn Writer.commit(edit self, take next: Manifest) {
   claim before remove_file(_, name) {
     last Manifest.save(saved, _) returned _
       and manifest.is_data_file(name)
-      and not saved.lists(name)
+      and name != saved.log_name()
+      and every listed in saved.blocks { name != manifest.block_name(listed.number) }
   }
 
   next.save(@folder)
