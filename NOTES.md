@@ -1,6 +1,21 @@
 # Notes
 
 ## Open questions about the spec
+- **Should a last line with no newline be refused?** It's accepted. So if a sender dies in the
+  middle of `a=1 1 12345`, the value 12 may be stored, over the right one, with exit code 0.
+  Refusing it would stop that, but also senders that leave off the last newline.
+- **Should there be a way to give up on a damaged file?** There's none, so it has to be restored.
+  Until then a damaged log can't be sealed, and a damaged block that's due to be merged holds up
+  every later merge. Writes are still stored, but exit with 3, and blocks pile up. A command that
+  drops the file would end that, and lose its samples.
+- **Do backups need support?** It's assumed that the whole folder is copied, while nothing writes,
+  and restored whole. A manifest that's only behind by some writes looks like a crash, so restoring
+  it alone loses them without a word. A copy made of hard links shares its log, so writing to both
+  damages one.
+- **Is 256 MiB enough for a merge?** It bounds how long writers wait. But blocks over 64 MiB aren't
+  merged unasked, and one write of 2 million series makes a block of 199 MB. A query keeps each
+  block in its span open, so it exits with 3 if there are more than the system's limit on open
+  files.
 - **May a sample arrive late, or twice?** The spec doesn't say. Any time is accepted, in any order.
   A series has one value at each time, and the one that was written last wins. So a write can be
   retried, and a host with a wrong clock can't lock the others out.
@@ -40,12 +55,13 @@
 - A write that exits with 3 may have stored its samples, and can be run again. If only the seal or
   merge after it failed, it says so, and the next write tries that again.
 - A query that meets damage stops with 3. What it printed first is right, but incomplete. Nothing
-  repairs a damaged file, and it stops any seal or merge that needs it until it's restored.
+  repairs a damaged file. Until it's restored, it stops any seal or merge that needs it, and the
+  merges that are due after that one.
 - A block or a log that's been replaced by another counts as damaged.
 - Every command stops with 3, and changes nothing, if the folder has a log or a block that the
   manifest doesn't list and an interrupted command couldn't have left. So a manifest from before a
-  seal or a merge is refused. Put back the right manifest, or move that file away. One that's only
-  behind by some writes isn't noticed, and those writes are lost.
+  seal or a merge is refused. Put back the right manifest and what it lists, or move that file away.
+  One that's only behind by some writes isn't noticed, and those writes are lost.
 - In its folder, a store owns `manifest` and every `NUMBER.log` and `NUMBER.block` with no leading
   zero, and removes those that it no longer needs. A folder that has such files but no manifest is
   refused.

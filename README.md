@@ -35,7 +35,7 @@ Writes seal and merge when that's due, so the other commands are optional:
 
 Commands may run at the same time. Writers take turns, and queries don't wait for them. The exit
 code is 1 for a bad line of input, 2 for a bad command line or a folder that isn't a store, and 3
-for a damaged file or a failing disk. [NOTES.md](NOTES.md) has the finer rules.
+for a damaged file, an old manifest or a failing disk. [NOTES.md](NOTES.md) has the finer rules.
 
 In one trial, 20 million samples in 10,000 series took 7 s to write, 46 MB on disk and 3 s to print.
 A write holds its input in memory, which was 350 MB there, while the query needed 13 MB.
@@ -61,10 +61,10 @@ No proof follows data into a file and back, so that trip is only tested for each
   blocks and the log in the order written, and reading each group in turn, is only tested.
 - A write syncs the log before it saves the manifest that counts its samples, and succeeds only if
   that save did. A seal or a merge saves its block before it saves the manifest. Which blocks that
-  manifest lists is only tested.
+  manifest lists, and that a save survives a power cut, is only tested.
 - Apart from unfinished saves, a file is removed only just after a manifest has been saved that
-  doesn't list it, and only if it's named like a log or a block. Which names count as either is only
-  tested.
+  doesn't list it, and only if it's named like a log or a block. Which names look like those is only
+  tested. So is refusing an old manifest, and cutting only an unfinished write off the log.
 - A query changes no file, and doesn't take the writers' lock.
 
 ## What's checked as it runs
@@ -83,7 +83,9 @@ No proof follows data into a file and back, so that trip is only tested for each
   all. Two commands at once act as if one ran after the other.
 - Damage to any byte that a query reads is reported, and a seal or a merge never turns it into
   samples.
-- A store in the first format, which had fewer checksums, is still read.
+- A manifest from before a seal or a merge is refused, and no file is touched.
+- Stores that earlier builds wrote are still read, in today's format and in the first, which had
+  fewer checksums.
 - When seals and merges fall due.
 
 ## The code
