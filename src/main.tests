@@ -30,7 +30,7 @@ fn refusal(exit_code: Int, message: Str) -> CommandResult {
 test "a query gives the matching samples, by series and then by time" with scenarios {
   with_tool(() => {
     write_lines("region=us,host=b 20 4\nhost=a,region=eu 30 3\nregion=eu,host=a 10 1\n")
-    write_lines("region=eu,host=a 20 2")
+    write_lines("region=eu,host=a 20 2\n")
     expect output("query db")
       == "host=a,region=eu 10 1\nhost=a,region=eu 20 2\nhost=a,region=eu 30 3\n"
         + "host=b,region=us 20 4\n"
@@ -97,7 +97,7 @@ test "the log is sealed when it spans two hours" with scenarios {
 
 test "a sample from the far future doesn't get in the way of later writes" with scenarios {
   with_tool(() => {
-    for time in [1, Int.max_value(), 2, 3] { write_lines("a=1 {time} 0") }
+    for time in [1, Int.max_value(), 2, 3] { write_lines("a=1 {time} 0\n") }
     expect output("query db --to 9") == "a=1 1 0\na=1 2 0\na=1 3 0\n"
     expect status().last() == "3.log from=2 to=3"
   })
@@ -155,7 +155,7 @@ test "a file isn't a store, for any command, and nor is a path through one" with
 
 test "files that have no manifest aren't written over" with scenarios {
   scenarios.run(main, autostart: false, files: [("db/1.log", "precious")], () => {
-    expect run_command("write db", input: "a=1 1 1")
+    expect run_command("write db", input: "a=1 1 1\n")
       == refusal(2, "the folder has a store's files, but no manifest")
     expect read_file("db/1.log") == "precious"
   })
@@ -165,9 +165,9 @@ test "a writer removes only the logs and blocks that the manifest doesn't list" 
   others = ["notes.log", "1.log.bak", "2.blocks", "-3.block", "4", "manifest.old", "01.log"]
   leftovers = ["1.log", "4.block", "5.block"]  // They're from a seal, the next one and a merge.
   with_tool(() => {
-    write_lines("a=1 1 0")
+    write_lines("a=1 1 0\n")
     expect output("seal db") == ""
-    write_lines("a=1 1 1")
+    write_lines("a=1 1 1\n")
     for name in others[..] + leftovers { write_file("db/{name}", "precious") }
     expect output("merge db") == ""  // It has nothing to merge.
     for name in leftovers { expect read_file("db/{name}") is none }
@@ -181,9 +181,9 @@ test "a writer removes only the logs and blocks that the manifest doesn't list" 
 test "a file that the store hasn't numbered yet is reported, and isn't removed" with scenarios {
   name = each("2.log", "4.block", "90.log", "91.block", "20270106.log")
   with_tool(() => {
-    write_lines("a=1 1 1")
+    write_lines("a=1 1 1\n")
     write_file("db/{name}", "precious")
-    expect run_command("write db", input: "a=1 2 2")
+    expect run_command("write db", input: "a=1 2 2\n")
       == refusal(3, "the manifest doesn't account for {name}, so it may be an old one")
     expect read_file("db/{name}") == "precious"
   })
@@ -456,8 +456,8 @@ test "two writes that both make the store are both kept" with scenarios {
       "write db",
       "write db",
       reads: ["query db"],
-      first_input: "a=1 1 1",
-      second_input: "a=2 2 2",
+      first_input: "a=1 1 1\n",
+      second_input: "a=2 2 2\n",
     )
   })
 }
@@ -516,9 +516,9 @@ test "a seal or a merge doesn't turn damage into samples, or drop what's damaged
 // Every frame of the other file is sound, and is where the first file had one.
 test "a file that's been replaced by another of the same shape is reported" with scenarios {
   name = each("2.block", "3.log")
-  other_lines = each("a=1 1 2", "a=2 1 1")
+  other_lines = each("a=1 1 2\n", "a=2 1 1\n")
   with_tool(() => {
-    for (folder, lines) in [("db", "a=1 1 1"), ("other", other_lines)] {
+    for (folder, lines) in [("db", "a=1 1 1\n"), ("other", other_lines)] {
       expect output("write {folder}", lines) == "" and output("seal {folder}") == ""
       expect output("write {folder}", lines) == ""
     }
@@ -539,7 +539,7 @@ test "a store in the first format can be read, added to, sealed and merged" with
     in_eu = "host=a,region=eu 1 11\nhost=a,region=eu 2 -9223372036854775808\n"
     expect output("query db") == "{in_eu}host=b 1 30\nhost=c 3 40\n"
 
-    write_lines("host=c 4 50")
+    write_lines("host=c 4 50\n")
     for command in ["write db", "seal db", "merge db"] {
       expect output(command) == ""
       expect output("query db") == "{in_eu}host=b 1 30\nhost=c 3 40\nhost=c 4 50\n"
@@ -577,18 +577,18 @@ test "a missing file is reported" with scenarios {
 
 test "a manifest that's restored alone doesn't cost the blocks made since" with scenarios {
   with_tool(() => {
-    write_lines("a=1 1 1")
+    write_lines("a=1 1 1\n")
     expect output("seal db") == ""
     older = read_file_bytes("db/manifest") else panic("there's no manifest")
     for time in [2, 3] {
-      write_lines("a=1 {time} 1")
+      write_lines("a=1 {time} 1\n")
       expect output("seal db") == ""
     }
 
     latest = read_file_bytes("db/manifest") else panic("there's no manifest")
     write_file("db/manifest", older)
     for command in ["write db", "seal db", "merge db", "query db", "status db"] {
-      expect run_command(command, input: "a=1 4 1")
+      expect run_command(command, input: "a=1 4 1\n")
         == refusal(3, "the manifest doesn't account for 4.block, so it may be an old one")
     }
 
@@ -633,7 +633,7 @@ test "a damaged block isn't merged away, and doesn't stop samples being stored" 
   with_tool(() => {
     fill_store()
     write_file("db/2.block", "damaged")
-    expect run_command("write db", input: "host=a 7200000 1") == CommandResult {
+    expect run_command("write db", input: "host=a 7200000 1\n") == CommandResult {
       exit_code: 3,
       stderr: "metrics: the samples were stored, but the upkeep that follows a write failed\n"
         + "metrics: db/2.block is damaged\n",
