@@ -133,6 +133,19 @@ test "one bad line refuses the whole write" with scenarios {
   })
 }
 
+fn cut_off(number: Int) -> CommandResult {
+  message = "the newline is missing, so the input may have been cut off"
+  refusal(1, "line {number}: {message}. Nothing was stored")
+}
+
+test "a retry that dies partway doesn't replace the right value" with scenarios {
+  with_tool(() => {
+    write_lines("host=a 7300000 12345\n")
+    expect run_command("write db", input: "host=a 7400000 8\nhost=a 7300000 12") == cut_off(2)
+    expect output("query db") == "host=a 7300000 12345\n"
+  })
+}
+
 test "a wrong command line is refused" with scenarios {
   with_tool(() => {
     expect run_command("query db") == refusal(2, "there's no store in that folder")
