@@ -305,6 +305,37 @@ test "every query agrees with a plain list of what was written" (steps: Steps) w
   })
 }
 
+type Ending = lf | cr_lf | blank_line
+type Sent = List<(Row, Ending)> where it.size <= 3
+
+test "input that's cut at any byte stores its whole lines, or nothing" (sent: Sent) with scenarios {
+  set_time_limit(120s)
+  var input = "", ends = List<(Int, Line)>()
+  for (row, ending) in sent {
+    line = row.line()
+    input.add("{line.source.spelling} {line.time} {line.value}")
+    input.add(if ending is :cr_lf { "\r\n" } else { "\n" })
+    ends.push((input.size, line))
+    if ending is :blank_line { input.add("  \n") }
+  }
+
+  with_tool(() => {
+    var history = List<Line>()
+    for size in 0..=input.size {
+      arrived = input[..size]
+      result = run_command("write db", input: arrived)
+      if arrived.is_empty() or arrived.ends_with("\n") {
+        expect result == CommandResult {}
+        history += ends.filter(((end, _)) => end <= size).map(((_, line)) => line)
+      } else {
+        expect result == cut_off(arrived.count("\n") + 1)
+      }
+
+      check_everything(history)
+    }
+  })
+}
+
 // ## The model, on full chunks
 
 // A time near where a chunk starts, in a series that has a sample at each time from 0.
