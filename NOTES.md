@@ -1,9 +1,6 @@
 # Notes
 
 ## Open questions about the spec
-- **Should a last line with no newline be refused?** It's accepted. So if a sender dies in the
-  middle of `a=1 1 12345`, the value 12 may be stored, over the right one, with exit code 0.
-  Refusing it would stop that, but also senders that leave off the last newline.
 - **Should there be a way to give up on a damaged file?** There's none, so it has to be restored.
   Until then a damaged log can't be sealed, and a damaged block that's due to be merged holds up
   every later merge. Writes are still stored, but exit with 3, and blocks pile up. A command that
@@ -36,14 +33,15 @@
    not at all.
 5. Sealing and merging never change the answer to a query, even one that's running at the time.
 6. A damaged file is reported, and never read as samples.
+7. No part of a cut-off line is ever stored.
 
 ## Other rules
 - A series has at least one label. A name is ASCII letters, digits and `_`, doesn't start with a
   digit, and can't be repeated. No name is special.
 - A value is any UTF-8 text that isn't empty and has no control character, and is compared byte by
   byte. One with a space, a comma, a quote or a backslash goes in quotes, with `\"` and `\\` inside.
-- Blank lines are skipped, and the last line needn't end in a newline. So a write can't tell that
-  its sender died partway.
+- Blank lines are skipped. A last line with no newline is a bad line, even if it's only spaces, and
+  the missing newline is reported whatever else is wrong with it. An earlier bad line comes first.
 - A condition's value is taken as it is, with no quotes. In a pattern, `\` makes the next character
   literal.
 - A missing label counts as empty, so `zone=` selects series without it and `zone!=` those with it.

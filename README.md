@@ -10,7 +10,8 @@ is sealed into a block with its own label index, and neighboring blocks are merg
 
 A sample is a line with its series' labels, a time in milliseconds since 1970, and a value. Both
 numbers may be any signed 64-bit integer. `write` makes the store if it's missing, and stores all of
-its input or none, once that ends.
+its input or none, once that ends. Every line has to end in a newline, so input that's cut off in the
+middle of a line is refused. Input that's cut exactly after a newline can't be noticed.
 
     ./metrics write db <<END
     metric=load,host=web-1,region=eu 1700000000000 42

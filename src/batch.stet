@@ -4,6 +4,7 @@ import ./labels { Labels }
 import ./samples { Sample }
 
 pub table Mistake | message: Str {
+  no_newline      | "the newline is missing, so the input may have been cut off"
   not_utf8        | "the line isn't UTF-8"
   too_few_parts   | "expected labels, a time and a value"
   bad_time        | "the time isn't a whole number that fits in 64 bits"
@@ -21,7 +22,12 @@ pub type Batch {
 
 pub fn Batch.new() -> Batch { Batch {} }
 
+// `bytes` includes the line's ending, which is all that shows that its value has every digit.
 pub fn Batch.add_line(edit self, bytes: [u8]) {
+  claim if bytes.last() != '\n' { fails Mistake.no_newline and identical(self, old self) }
+
+  if bytes.last() != '\n' { fail Mistake.no_newline }
+
   line = bytes.utf8() else fail Mistake.not_utf8
   if line.is_blank() { return }
 

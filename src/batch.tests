@@ -1,6 +1,6 @@
 fn packed(lines: [Str]) -> List<Series> {
   var batch = Batch.new()
-  for line in lines { batch.add_line(line) }
+  for line in lines { batch.add_line("{line}\n") }
   batch.pack()
 }
 
@@ -34,5 +34,5 @@ test "a line that isn't a sample is refused" {
   expect packed(["a=1 1"]) fails Mistake.too_few_parts
   expect packed(["a=1 1 2 3"]) fails labels.Mistake.needs_quotes
   var batch = Batch.new()
-  expect batch.add_line([0xff]) fails Mistake.not_utf8
+  expect batch.add_line([0xff, '\n']) fails Mistake.not_utf8
 }

@@ -6,6 +6,7 @@
 import cli
 import file_changes
 import io
+import streams
 import system
 import ./batch { Batch, Series }
 import ./block
@@ -58,10 +59,27 @@ QueryOptions is cli.Cli { from as "--from TIME", to as "--to TIME" }
 data BadLine { number: Int, message: Text }
 data BadCondition { text: Text }
 
+const byte_order_mark = "\u{feff}"
+
+// Calls `visit` with each line's number and its bytes, which include its ending if it has one.
+fn each_input_line<E>(visit: fn(Int, [u8]) fails E) {
+  var input = streams.LineReader.new(system.no_limit)
+  loop {
+    has_line = input.next(() => io.read_stdin_chunk()) catch streams.LineTooLong(_) {
+      panic("a line has no limit")
+    }
+
+    if not has_line { return }
+
+    line = input.line_with_ending()
+    has_mark = input.number == 1 and line.starts_with(byte_order_mark)
+    visit(input.number, if has_mark { line[byte_order_mark.size..] } else { line })
+  }
+}
+
 fn read_batch() -> List<Series> {
-  var lines = Batch.new(), number = 0
-  io.each_stdin_line(line => {
-    number += 1
+  var lines = Batch.new()
+  each_input_line((number, line) => {
     lines.add_line(line) catch e {
       message = match e {
         batch.Mistake(mistake) => mistake.message
@@ -76,6 +94,9 @@ fn read_batch() -> List<Series> {
 }
 
 fn write(folder: Path) {
+  // The store isn't touched unless every line was accepted.
+  claim before store.open_or_create(_) { Batch.add_line never failed }
+
   // The input is read first, so that a slow sender doesn't keep other writers waiting.
   written = read_batch()
   var writer = store.open_or_create(folder)

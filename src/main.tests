@@ -146,6 +146,28 @@ test "a retry that dies partway doesn't replace the right value" with scenarios 
   })
 }
 
+test "any last line needs a newline, but an earlier bad line is the one reported" with scenarios {
+  with_tool(() => {
+    for last in ["  ", "\r", "a=1 2 2\r", "a=1,a=2 2 2"] {
+      expect run_command("write db", input: "a=1 1 1\n{last}") == cut_off(2)
+    }
+
+    expect run_command("write db", input: byte_order_mark) == cut_off(1)
+    expect run_command("write db", input: "a=é".bytes[..3]) == cut_off(1)
+    expect run_command("write db", input: "a=1 1\na=1 2 2")
+      == refusal(1, "line 1: expected labels, a time and a value. Nothing was stored")
+    expect run_command("query db") == refusal(2, "there's no store in that folder")
+  })
+}
+
+test "a byte-order mark is dropped only at the start of the input" with scenarios {
+  with_tool(() => {
+    write_lines("\u{feff}a=1 1 1\r\n")
+    expect run_command("write db", input: "\n\u{feff}a=1 2 2\n").exit_code == 1
+    expect output("query db") == "a=1 1 1\n"
+  })
+}
+
 test "a wrong command line is refused" with scenarios {
   with_tool(() => {
     expect run_command("query db") == refusal(2, "there's no store in that folder")

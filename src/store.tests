@@ -33,7 +33,7 @@ fn write_marked(edit writer: Writer, start: Int, is_sealed: Bool) -> List<Marked
       Sample { time: start + 2 * at, value: (start + 2 * (at / 240) + number + 1) << 40 }
     })
 
-    for sample in run { lines.add_line("host={host} {sample.time} {sample.value}") }
+    for sample in run { lines.add_line("host={host} {sample.time} {sample.value}\n") }
     for part in run.chunks(240) {
       marked.push(Marked {
         host,
@@ -129,7 +129,7 @@ fn found_series(query: Query) -> List<Text> {
 test "a block selects the same series as the log that it was sealed from" (asked: Asked) {
   var lines = batch.Batch.new()
   for a in ["", "a=1,", "a=12,", "a=1*,"] {
-    for b in ["", "b=1,", "b=2,"] { lines.add_line("{a}{b}z=1 0 0") }
+    for b in ["", "b=1,", "b=2,"] { lines.add_line("{a}{b}z=1 0 0\n") }
   }
 
   query = Query {
