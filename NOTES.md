@@ -1,28 +1,9 @@
 # Notes
 
 ## Open questions about the spec
-- **Should there be a way to give up on a damaged file?** There's none, so it has to be restored.
-  Until then a damaged log can't be sealed, and a damaged block that's due to be merged holds up
-  every later merge. Writes are still stored, but exit with 3, and blocks pile up. A command that
-  drops the file would end that, and lose its samples.
-- **Do backups need support?** It's assumed that the whole folder is copied, while nothing writes,
-  and restored whole. A manifest that's only behind by some writes looks like a crash, so restoring
-  it alone loses them without a word. A copy made of hard links shares its log, so writing to both
-  damages one.
-- **Is 256 MiB enough for a merge?** It bounds how long writers wait. But blocks over 64 MiB aren't
-  merged unasked, and one write of 2 million series makes a block of 199 MB. A query keeps each
-  block in its span open, so it exits with 3 if there are more than the system's limit on open
-  files.
-- **May a sample arrive late, or twice?** The spec doesn't say. Any time is accepted, in any order.
-  A series has one value at each time, and the one that was written last wins. So a write can be
-  retried, and a host with a wrong clock can't lock the others out.
-- **Whose hours are "every few hours"?** The samples'. The log is sealed once its samples span two
-  hours, and the machine's clock is never read.
-- **Is old data ever dropped?** The spec has no retention, so nothing is.
-- **Does an older build have to read a newer store?** It's assumed not. Files now keep the checksums
-  of what they point to, and a build from before that calls such a store damaged. Older stores are
-  still read, but an older file that's swapped for a sound one of the same shape isn't noticed.
-  Whatever a seal or a merge rewrites gets the new checksums.
+- **Should `discard` get past a crash's leftovers when a listed file is missing?** It doesn't. Such
+  a folder is refused as if its manifest were old, since the leftover may have the only copy of the
+  missing samples. The message names the leftover, and `discard` works once that's been moved away.
 
 ## Rules that must always hold
 1. Every sample that was accepted comes back exactly, however large the jump from the one before.
@@ -34,6 +15,9 @@
 5. Sealing and merging never change the answer to a query, even one that's running at the time.
 6. A damaged file is reported, and never read as samples.
 7. No part of a cut-off line is ever stored.
+8. `discard` never removes a sound file, and every sample in the other files stays.
+9. Nothing is discarded unasked, and nothing expires by itself.
+10. A newer build reads every older store. An older build needn't read a newer one.
 
 ## Other rules
 - A series has at least one label. A name is ASCII letters, digits and `_`, doesn't start with a
@@ -42,24 +26,39 @@
   byte. One with a space, a comma, a quote or a backslash goes in quotes, with `\"` and `\\` inside.
 - Blank lines are skipped. A last line with no newline is a bad line, even if it's only spaces, and
   the missing newline is reported whatever else is wrong with it. An earlier bad line comes first.
+- Samples may come late or twice, at any time and in any order. A series has one value at each time,
+  and the one that was written last wins.
 - A condition's value is taken as it is, with no quotes. In a pattern, `\` makes the next character
   literal.
 - A missing label counts as empty, so `zone=` selects series without it and `zone!=` those with it.
 - A query prints series in order of their labels, and each one's samples in order of time.
-- The log is also sealed once it has 32 MiB. A seal takes the whole log, so a backfill makes one
-  long block, and blocks' spans overlap if samples came late.
+- The two hours that make a seal due are the samples', and the machine's clock is never read. The
+  log is also sealed once it has 32 MiB. A seal takes the whole log, so a backfill makes one long
+  block, and blocks' spans overlap if samples came late.
 - Four neighboring blocks that have been through equally many merges become one, unless together
   they have more than 256 MiB. `merge` keeps to that size too.
+- A query keeps each block in its span open, so it exits with 3 if there are more than the system's
+  limit on open files.
 - A write that exits with 3 may have stored its samples, and can be run again. If only the seal or
   merge after it failed, it says so, and the next write tries that again.
 - A query that meets damage stops with 3. What it printed first is right, but incomplete. Nothing
-  repairs a damaged file. Until it's restored, it stops any seal or merge that needs it, and the
-  merges that are due after that one.
-- A block or a log that's been replaced by another counts as damaged.
+  repairs a damaged file. Until it's restored or discarded, it stops any seal or merge that needs
+  it, and the merges that are due after that one.
+- A block or a log that's been replaced by another counts as damaged. One in the store's first
+  format isn't noticed if the other has the same shape.
+- `discard` forgets and removes a block or the log that `status` lists, if it's missing or any part
+  that the store relies on is damaged. Bytes past the size that `status` gives aren't such a part.
+  It exits with 2 for a sound file or another name, and with 3 for a file that can't be read.
+- `discard` takes its turn with writers, and looks at no other block or log, so damaged files can go
+  in any order. It leaves merges, and clearing away a crash's leftovers, to the next writer.
+- A `discard` that's killed or exits with 3 may have been done, without printing the span. Then
+  `status` no longer lists the file, and the next writer removes it if it's still there.
+- A backup is the whole folder, copied while nothing writes, without hard links, and restored whole.
 - Every command stops with 3, and changes nothing, if the folder has a log or a block that the
-  manifest doesn't list and an interrupted command couldn't have left. So a manifest from before a
-  seal or a merge is refused. Put back the right manifest and what it lists, or move that file away.
-  One that's only behind by some writes isn't noticed, and those writes are lost.
+  manifest doesn't list and an interrupted command couldn't have left. While a listed file is
+  missing, that goes for any unlisted one that wasn't discarded. So a manifest from before a seal or
+  a merge is refused. Put back the right manifest and what it lists, or move that file away. One
+  that's only behind by some writes isn't noticed, and those writes are lost.
 - In its folder, a store owns `manifest` and every `NUMBER.log` and `NUMBER.block` with no leading
   zero, and removes those that it no longer needs. A folder that has such files but no manifest is
   refused.
