@@ -213,6 +213,17 @@ test "a writer removes only the logs and blocks that the manifest doesn't list" 
   })
 }
 
+test "every writer clears away what a killed save left" with scenarios {
+  command = each("write db", "seal db", "merge db")
+  left = "db/.4.block.03cf9bd7859cad96.saving~"
+  with_tool(() => {
+    write_lines("host=a 0 5\nhost=b 7200000 6\n")
+    write_file(left, "left by a killed seal")
+    expect output(command, "host=a 7300000 12345\n") == ""
+    expect read_file(left) is none
+  })
+}
+
 test "a file that the store hasn't numbered yet is reported, and isn't removed" with scenarios {
   name = each("2.log", "4.block", "90.log", "91.block", "20270106.log")
   with_tool(() => {
