@@ -1,4 +1,5 @@
 // These tests watch the disk, so they see what a query really reads, whatever `Opened` says.
+import bytes
 import system { FakeDisk, OpenFile }
 import ./chunks
 import ./samples { Span }
@@ -57,6 +58,10 @@ table Filter | conditions: List<Text> | hosts: List<Text> {
   neither    | ["zone=1"]             | []
 }
 
+fn Filter.parsed(self) -> List<conditions.Condition> {
+  @conditions.map(text => conditions.parse(text) else panic("not a condition"))
+}
+
 // These are at the ends of chunks, blocks and records, just outside them, and in their gaps.
 const edges = [
   -1, 0, 478, 479, 480, 499, 1000, 1498, 1999, 2000, 2479, 2498, 2499, 2999, 3000, 3499,
@@ -68,7 +73,7 @@ test "a query reads only the chunks of blocks, and the records of the log, that 
   var writer = open_or_create("db"), marked = List<Marked>()
   for start in [0, 1000, 2000, 3000] { marked += write_marked(edit writer, start, start < 2000) }
 
-  asked = filter.conditions.map(text => conditions.parse(text) else panic("not a condition"))
+  asked = filter.parsed()
   for at, first in edges {
     for last in edges[at..] {
       check_reads(Query { conditions: asked, span: Span { first, last } }, filter.hosts, marked)
@@ -144,4 +149,24 @@ test "a block selects the same series as the log that it was sealed from" (asked
   writer.seal()
   expect found_series(query) == from_log
   expect found_series(Query {}).size == 12
+}
+
+test "a query reads the entries of only the series that a block's index selects" {
+  filter = each(Filter.all)
+  var lines = batch.Batch.new(), writer = open_or_create("db")
+  for line in ["host=a 0 5\n", "host=b 7200000 6\n"] { lines.add_line(line) }
+  writer.write(lines.pack())
+  writer.seal()
+
+  var disk = WatchedDisk {}
+  _ = with Disk = edit disk {
+    snapshot("db", Query { conditions: filter.parsed() }).scan((_, _) => {})
+  }
+
+  var cursor = block.select(io.open("db/2.block"), writer.manifest.blocks[0].summary, Query {})
+  for host in ["a", "b"] {
+    entry = try cursor.advance()
+    expect entry.labels.value_of("host") == host
+    expect (host, disk.seen.contains(bytes.encode(entry))) == (host, filter.hosts.has(host))
+  }
 }
