@@ -193,6 +193,16 @@ pub fn select(take file: io.File, summary: Summary, query: Query) -> Cursor {
   cursor
 }
 
+// Fails if the label index is damaged. A scan reads only the part that its conditions name.
+pub fn check_index(file: io.File, summary: Summary) {
+  contents = frames.read_value<Contents>(file, summary.contents)
+  for _, place in contents.postings {
+    for _, members in frames.read_value<Postings>(file, place).by_value {
+      if members.any(series => series >= contents.entries.size) { fail frames.damaged(file) }
+    }
+  }
+}
+
 // Moves to the next series, and returns the one that was current.
 pub fn Cursor.advance(edit self) -> Entry? {
   passed = @current.take()

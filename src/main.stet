@@ -1,7 +1,7 @@
 // The command that drives a store. Its exit codes are:
 //
 //   1    a line of input was refused, so nothing was stored
-//   2    the command line is wrong, or the folder isn't a store
+//   2    the command line is wrong, the folder isn't a store, or there's nothing to discard
 //   3    a file is damaged or out of place, or couldn't be read or written
 import cli
 import file_changes
@@ -18,9 +18,9 @@ import ./manifest
 import ./samples { Span }
 import ./store
 
-// A log or a block is only ever removed by a commit, whose claims say when.
+// A log or a block is only ever removed by a commit or a discard, whose claims say when.
 claim never uses io.remove except [store.remove_file, file_changes.remove_temps]
-claim never uses store.remove_file except [store.Writer.commit]
+claim never uses store.remove_file except [store.Writer.commit, store.discard]
 
 // These are the only ways that the program changes a file.
 claim never uses files except [
@@ -46,6 +46,8 @@ type Command =
   | merge(store: cli.File)
   // list the blocks and the log
   | status(store: cli.File)
+  // give up on a block or the log that's damaged or missing, and lose its samples
+  | discard(store: cli.File, name: Text)
 
 data QueryOptions {
   from: Int?,   // the first time to include, in milliseconds since 1970
@@ -159,8 +161,13 @@ fn print_status(folder: Path) {
   })
 }
 
-fn file_status(name: Str, span: Span, size: Int) -> Text {
-  "{name} from={span.first} to={span.last} bytes={size}"
+fn file_status(name: Str, span: Span, size: Int) -> Text { "{name} {span_text(span)} bytes={size}" }
+
+fn span_text(span: Span) -> Text { "from={span.first} to={span.last}" }
+
+fn discard(folder: Path, name: Str) {
+  span = store.discard(folder, name)
+  io.write_stdout("discarded {name} {span_text(span)}\n")
 }
 
 fn run(command: Command) {
@@ -170,6 +177,7 @@ fn run(command: Command) {
     :seal(folder) => seal(folder.path())
     :merge(folder) => merge(folder.path())
     :status(folder) => print_status(folder.path())
+    :discard(folder, name) => discard(folder.path(), name)
   }
 }
 
@@ -187,6 +195,8 @@ fn main() -> u8 {
         report(2, "there's no store in that folder")
       }
       store.NotAStore(:stray_files) => report(2, "the folder has a store's files, but no manifest")
+      store.NotDiscarded(:unlisted) => report(2, "status lists no block or log of that name")
+      store.NotDiscarded(:sound) => report(2, "that file isn't damaged, so it was kept")
       frames.Damaged(damaged) => report(3, "{damaged.file} is damaged")
       manifest.Unaccounted(found) => {
         report(3, "the manifest doesn't account for {found.file}, so it may be an old one")

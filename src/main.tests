@@ -1,7 +1,7 @@
 // These tests run the real main on a simulated machine.
 import server/scenarios {
   CommandResult, check_all_or_nothing, check_concurrent, main_host, read_file, read_file_bytes,
-  run_command, write_file,
+  remove_file, run_command, write_file,
 }
 import ./chunks
 
@@ -172,6 +172,7 @@ test "a wrong command line is refused" with scenarios {
   with_tool(() => {
     expect run_command("query db") == refusal(2, "there's no store in that folder")
     expect run_command("seal db") == refusal(2, "there's no store in that folder")
+    expect run_command("discard db 1.log") == refusal(2, "there's no store in that folder")
     expect run_command("query db host") == refusal(2, `"host" isn't a condition, such as host=a`)
     backwards = run_command("query db --from 2 --to 1")
     expect backwards.exit_code == 2 and backwards.stderr.contains("--from is after --to")
@@ -180,10 +181,13 @@ test "a wrong command line is refused" with scenarios {
 }
 
 test "a file isn't a store, for any command, and nor is a path through one" with scenarios {
-  command = each("write", "query", "seal", "merge", "status")
   path = each("db", "db/", "db/below")
+  command = each(
+    ["write", "query", "seal", "merge", "status"].map(verb => "{verb} {path}")
+      + ["discard {path} 1.log"]
+  )
   scenarios.run(main, autostart: false, files: [("db", "precious")], () => {
-    expect run_command("{command} {path}") == refusal(2, "there's no store in that folder")
+    expect run_command(command) == refusal(2, "there's no store in that folder")
     expect read_file("db") == "precious"
   })
 }
@@ -718,5 +722,115 @@ test "a damaged block isn't merged away, and doesn't stop samples being stored" 
 
     expect output("query db --from 1") == "host=a 1 3\nhost=a 7200000 1\npod=p1 1 1\npod=p2 2 1\n"
     expect read_file("db/2.block") == "damaged"
+  })
+}
+
+// ## Discarding
+
+fn not_damaged() -> CommandResult { refusal(2, "that file isn't damaged, so it was kept") }
+
+fn not_listed() -> CommandResult { refusal(2, "status lists no block or log of that name") }
+
+fn all_files() -> Map<Text, List<u8>> { main_host().edit_disk(disk => copy disk.files) }
+
+test "a damaged block or log is discarded, and its span is printed" with scenarios {
+  with_tool(() => {
+    write_lines("host=a 0 5\nhost=b 7200000 6\n")
+    write_lines("host=a 7300000 12345\n")
+    expect output("query db host=a") == "host=a 0 5\nhost=a 7300000 12345\n"
+    expect run_command("discard db 2.block") == not_damaged()
+
+    write_file("db/2.block", "junk")
+    expect output("discard db 2.block") == "discarded 2.block from=0 to=7200000\n"
+    expect output("query db") == "host=a 7300000 12345\n"
+
+    write_file("db/3.log", "junk")
+    expect output("discard db 3.log") == "discarded 3.log from=7300000 to=7300000\n"
+    expect read_file("db/2.block") is none and read_file("db/3.log") is none
+    expect status().is_empty()
+
+    write_lines("host=a 1 1\n")
+    expect status() == ["5.log from=1 to=1"]
+  })
+}
+
+test "damage to any byte of a block or the log is enough to discard it" with scenarios {
+  set_time_limit(120s)
+  (name, span) = each(("2.block", "from=0 to=0"), ("7.log", "from=0 to=2"))
+  with_tool(() => {
+    fill_store()
+    write_lines("host=b 2 3\n")
+    files = all_files()
+    whole = files["db/{name}"]
+    for at in 0..whole.size {
+      var flipped = copy whole
+      flipped[at] ^= u8(1) << (at % 8)
+      for damaged in [flipped, copy whole[..at]] {
+        main_host().edit_disk(disk => disk.files = files)
+        write_file("db/{name}", damaged)
+        expect output("discard db {name}") == "discarded {name} {span}\n"
+      }
+    }
+  })
+}
+
+test "a sound file is kept, whatever is past its end or wrong with the others" with scenarios {
+  name = each("4.block", "7.log")
+  with_tool(() => {
+    fill_store()
+    write_file("db/{name}", concat([all_files()["db/{name}"], "an unfinished write"]))
+    write_file("db/2.block", "junk")
+    remove_file("db/6.block")
+    files = all_files()
+    expect run_command("discard db {name}") == not_damaged()
+    expect all_files() == files
+  })
+}
+
+test "a name that status doesn't list isn't discarded" with scenarios {
+  with_tool(() => {
+    write_lines("a=1 1 1\n")
+    expect output("seal db") == ""
+
+    // 3.log is what an unfinished write left, and 1.log is what a seal did.
+    for name in ["1.log", "2.block", "02.block", "3.log"] { write_file("db/{name}", "junk") }
+    files = all_files()
+    for name in [
+      "1.log", "02.block", "3.log", "2.log", "manifest", "db/2.block", "./2.block", "''",
+    ] {
+      expect run_command("discard db {name}") == not_listed()
+    }
+
+    expect all_files() == files
+  })
+}
+
+test "a file that can't be read is kept" with scenarios {
+  name = each("2.block", "7.log")
+  with_tool(() => {
+    fill_store()
+    write_file("db/{name}", "junk")
+    files = all_files()
+    main_host().edit_disk(disk => disk.denied = ["db/{name}"])
+    expect run_command("discard db {name}") == refusal(3, "db/{name}: access is denied")
+    expect all_files() == files
+  })
+}
+
+test "nothing is discarded by a manifest that's damaged or old" with scenarios {
+  with_tool(() => {
+    fill_store()
+    older = all_files()["db/manifest"]
+    expect output("seal db") == ""
+    refused = [
+      (older, "the manifest doesn't account for 8.block, so it may be an old one"),
+      (copy "junk".bytes, "db/manifest is damaged"),
+    ]
+    for (contents, message) in refused {
+      write_file("db/manifest", contents)
+      files = all_files()
+      expect run_command("discard db 7.log") == refusal(3, message)
+      expect all_files() == files
+    }
   })
 }

@@ -5,6 +5,7 @@ import io
 import ./block
 import ./frames
 import ./log
+import ./samples { Span }
 
 // A sealed block has level 0, and a merged one is a level above those that it was made from.
 pub data Block { number: Size, level: Size, summary: block.Summary }
@@ -34,6 +35,31 @@ pub fn block_name(number: Int) -> Text { "{number}.block" }
 
 pub fn Manifest.lists(self, name: Str) -> Bool {
   name == @log_name() or @blocks.any(listed => name == block_name(listed.number))
+}
+
+// Returns none unless `status` lists a file of this name, which it doesn't for an empty log.
+pub fn Manifest.span_of(self, name: Str) -> Span? {
+  if name == @log_name() { return @log?.span }
+  @blocks.first_where(listed => name == block_name(listed.number))?.summary.span
+}
+
+// Lists just the file of this name, so that it can be read by itself.
+pub fn Manifest.only(self, name: Str) -> Manifest {
+  Manifest {
+    ..self,
+    blocks: @blocks.filter(listed => name == block_name(listed.number)),
+    log: if name == @log_name() { @log } else { none },
+  }
+}
+
+// Lists every file but the one of this name.
+pub fn Manifest.without(self, name: Str) -> Manifest {
+  if name == @log_name() { return @with_new_log() }
+  Manifest { ..self, blocks: @blocks.filter(listed => name != block_name(listed.number)) }
+}
+
+pub fn Manifest.with_new_log(self) -> Manifest {
+  Manifest { ..self, next_number: @next_number + 2, log_number: @next_number + 1, log: none }
 }
 
 // Whether the store could have made a file of this name, other than the manifest.

@@ -5,10 +5,11 @@ import io
 import ./batch { Series }
 import ./block
 import ./conditions { Query }
+import ./frames
 import ./labels { Labels }
 import ./log
 import ./manifest { Block, Manifest }
-import ./samples { Sample }
+import ./samples { Sample, Span }
 import ./scanning
 import ./schedule
 
@@ -23,8 +24,12 @@ pub fn read_manifest(folder: Path) -> Manifest {
 // One run's turn at changing a store. Other writers wait until it's dropped, but queries don't.
 pub type Writer { folder: Path, lock: io.Lock, manifest: Manifest }
 
+fn wait_for_turn(folder: Path) -> io.Lock {
+  io.lock("{folder}/") catch io.Error { reason: :missing, .. } { fail NotAStore.no_manifest }
+}
+
 pub fn open(folder: Path) -> Writer {
-  lock = io.lock("{folder}/") catch io.Error { reason: :missing, .. } { fail NotAStore.no_manifest }
+  lock = wait_for_turn(folder)
   resume(Writer { folder, lock, manifest: read_manifest(folder) })
 }
 
@@ -82,10 +87,8 @@ pub fn Writer.seal(edit self) {
   number = @manifest.seal_number()
   summary = @save_block(number, Manifest { ..@manifest, blocks: [] })
   @commit(Manifest {
+    ..@manifest.with_new_log(),
     blocks: @manifest.blocks + [Block { number, level: 0, summary }],
-    next_number: @manifest.next_number + 2,
-    log_number: @manifest.next_number + 1,
-    log: none,
   })
 }
 
@@ -135,6 +138,40 @@ fn Writer.unlisted_files(self) -> List<Text> {
   }
 
   io.list_names(@folder).filter(name => manifest.is_data_file(name) and not @manifest.lists(name))
+}
+
+// ## Discarding
+
+pub type NotDiscarded = unlisted | sound
+
+// Forgets and removes a file that's missing or damaged, and returns the span that it had. It isn't
+// a Writer's job, since a Writer also removes an interrupted run's leftovers, which may be sound.
+pub fn discard(folder: Path, name: Str) -> Span {
+  _lock = wait_for_turn(folder)
+  listed = read_manifest(folder)
+  span = listed.span_of(name) else fail NotDiscarded.unlisted
+  if not is_damaged(folder, listed.only(name)) { fail NotDiscarded.sound }
+
+  listed.without(name).save(folder)
+  remove_file(folder, name)
+  span
+}
+
+// Whether any of the listed files is missing or damaged. Fails if that can't be told.
+fn is_damaged(folder: Path, listed: Manifest) -> Bool {
+  read_in_full(folder, listed) catch e {
+    if e is frames.Damaged(_) | io.Error { reason: :missing, .. } { return true }
+    fail e
+  }
+
+  false
+}
+
+// Reads every part of the listed files that any command relies on.
+fn read_in_full(folder: Path, listed: Manifest) {
+  opened = Snapshot.open(folder, listed, Query {})
+  for (file, summary) in opened.blocks { block.check_index(file, summary) }
+  _ = opened.scan((_, _) => {})
 }
 
 // ## Reading
