@@ -637,7 +637,8 @@ fn doubling_lines(series: Str) -> Text {
   List.filled_by(63, at => "{series} {at * at} {(-2).pow(at)}\n").join("")
 }
 
-test "a store in today's format is read exactly, whatever the widths of its codes" with scenarios {
+test "a store in the second format is read exactly, whatever the widths of its codes"
+    with scenarios {
   with_tool(() => {
     for (name, contents) in second_format { write_file("db/{name}", contents) }
     in_block = doubling_lines("host=a,region=eu")
@@ -832,5 +833,66 @@ test "nothing is discarded by a manifest that's damaged or old" with scenarios {
       expect run_command("discard db 7.log") == refusal(3, message)
       expect all_files() == files
     }
+  })
+}
+
+test "whatever fails, a discard is done or not done" with scenarios {
+  set_time_limit(120s)
+  name = each("2.block", "4.block", "7.log")
+  with_tool(() => {
+    fill_store()
+    write_file("db/2.block", "junk")
+    remove_file("db/4.block")
+    write_file("db/7.log", "junk")
+
+    // If it stops just after saving the manifest, the next writer removes the file.
+    check_all_or_nothing("discard db {name}", reads: ["status db", "write db"])
+  })
+}
+
+test "a discarded file stays gone after a power cut" with scenarios {
+  with_tool(() => {
+    fill_store()
+    write_file("db/2.block", "junk")
+    var is_done = false
+    simulate(only: [:power_loss], () => {
+      if run_command("discard db 2.block").exit_code == 0 { is_done = true }
+    })
+
+    main_host().power_loss()
+    if is_done { expect read_file("db/2.block") is none }
+  })
+}
+
+test "what killed discards left is never taken for a sign of an old manifest" with scenarios {
+  with_tool(() => {
+    fill_store()
+    remove_file("db/6.block")
+    for name in ["2.block", "7.log", "4.block"] {
+      write_file("db/{name}", "junk")
+      _ = output("discard db {name}")
+      write_file("db/{name}", "junk")
+    }
+
+    expect status() == ["6.block from=0 to=2 series=2 chunks=2 samples=2"]
+    _ = output("discard db 6.block")
+    write_lines("")
+    expect all_files().keys().filter(path => path.starts_with("db/")) == ["db/manifest"]
+  })
+}
+
+test "a discard keeps a crash's leftover, which may be the only sound copy" with scenarios {
+  with_tool(() => {
+    write_lines("a=1 1 1\n")
+    sealed_log = all_files()["db/1.log"]
+    expect output("seal db") == ""
+    write_file("db/1.log", sealed_log)
+    remove_file("db/2.block")
+    expect run_command("discard db 2.block")
+      == refusal(3, "the manifest doesn't account for 1.log, so it may be an old one")
+
+    write_file("db/2.block", "junk")
+    expect output("discard db 2.block") == "discarded 2.block from=1 to=1\n"
+    expect read_file_bytes("db/1.log") == sealed_log
   })
 }

@@ -15,7 +15,8 @@ pub data Manifest {
   blocks: List<Block> = [],  // They go from the oldest to the newest, whose values win.
   next_number: Size = 2,
   log_number: Size = 1,
-  log: log.Extent? = none,  // It's none while the log is empty.
+  log: log.Extent? = none,     // It's none while the log is empty.
+  discarded: List<Text> = [],  // One of these may still be in the folder after a crash.
 }
 
 Manifest is Bytes { is_saved = true }
@@ -52,10 +53,12 @@ pub fn Manifest.only(self, name: Str) -> Manifest {
   }
 }
 
-// Lists every file but the one of this name.
+// Lists every file but the one of this name, which is noted as discarded.
 pub fn Manifest.without(self, name: Str) -> Manifest {
-  if name == @log_name() { return @with_new_log() }
-  Manifest { ..self, blocks: @blocks.filter(listed => name != block_name(listed.number)) }
+  var next = if name == @log_name() { @with_new_log() } else { self }
+  next.blocks.retain(listed => name != block_name(listed.number))
+  next.discarded.push(name)
+  next
 }
 
 pub fn Manifest.with_new_log(self) -> Manifest {
@@ -80,7 +83,7 @@ fn Manifest.find_unaccounted(self, names: [Text]) -> Text? {
 
   for name in names {
     number = number_of(name) else continue
-    if @lists(name) { continue }
+    if @lists(name) or @discarded.has(name) { continue }
 
     // An interrupted command leaves the files that it replaced, or a block whose sources remain.
     is_leftover = number < @next_number

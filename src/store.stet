@@ -96,7 +96,7 @@ fn Writer.merge(edit self, merge: schedule.Merge) {
   claim before Manifest.save(_, _) { io.save_with returned _ }
 
   number = @manifest.merge_number()
-  sources = Manifest { blocks: @manifest.blocks[merge.from..merge.to] }
+  sources = Manifest { ..@manifest, blocks: @manifest.blocks[merge.from..merge.to], log: none }
   highest = sources.blocks.map(source => source.level).max() else panic("a merge has two blocks")
   merged = Block { number, level: highest + 1, summary: @save_block(number, sources) }
   @commit(Manifest {
@@ -117,7 +117,7 @@ fn Writer.commit(edit self, take next: Manifest) {
   claim before io.remove(_, _) { Manifest.save returned _ }
 
   // What's removed has the name of a log or a block, and the saved manifest doesn't list it.
-  claim before remove_file(_, name) {
+  claim before remove_file(_, name, _) {
     last Manifest.save(saved, _) returned _
       and manifest.is_data_file(name)
       and name != saved.log_name()
@@ -126,11 +126,12 @@ fn Writer.commit(edit self, take next: Manifest) {
 
   next.save(@folder)
   @manifest = next
-  for name in @unlisted_files() { remove_file(@folder, name) }
+
+  // A file that comes back after a power cut is removed by the next writer.
+  for name in @unlisted_files() { remove_file(@folder, name, durable: false) }
 }
 
-// A file that comes back after a power cut is removed by the next writer.
-fn remove_file(folder: Path, name: Str) { io.remove("{folder}/{name}", durable: false) }
+fn remove_file(folder: Path, name: Str, durable: Bool) { io.remove("{folder}/{name}", durable) }
 
 fn Writer.unlisted_files(self) -> List<Text> {
   claim if succeeds {
@@ -153,7 +154,7 @@ pub fn discard(folder: Path, name: Str) -> Span {
   if not is_damaged(folder, listed.only(name)) { fail NotDiscarded.sound }
 
   listed.without(name).save(folder)
-  remove_file(folder, name)
+  remove_file(folder, name, durable: true)
   span
 }
 
