@@ -896,3 +896,107 @@ test "a discard keeps a crash's leftover, which may be the only sound copy" with
     expect read_file_bytes("db/1.log") == sealed_log
   })
 }
+
+test "a discard and another command at once act as if one ran after the other" with scenarios {
+  set_time_limit(120s)
+  name = each("2.block", "7.log")
+  discard = ("discard db {name}", "")
+  other = each(
+    (Action.write_and_upkeep.arguments, Action.write_and_upkeep.input),
+    ("query db --from 1", ""),
+    ("discard db 2.block", ""),
+  )
+  (first, second) = each((discard, other), (other, discard))
+  with_tool(() => {
+    fill_store()
+    for damaged in ["2.block", name] { write_file("db/{damaged}", "junk") }
+    check_concurrent(
+      first.0,
+      second.0,
+      reads: ["status db", "query db"],
+      first_input: first.1,
+      second_input: second.1,
+    )
+  })
+}
+
+test "the write after a discard catches up on the merges that were held up" with scenarios {
+  with_tool(() => {
+    fill_store()
+    write_file("db/2.block", "junk")
+    for turn in 1..=14 {
+      lines = "host=b {turn} 0\nhost=b {turn + 7_200_000} 0\n"
+      expect run_command("write db", input: lines).exit_code == 3
+    }
+
+    expect output("discard db 2.block") == "discarded 2.block from=0 to=0\n"
+    expect listed_blocks().size == 16
+    before = output("query db")
+    write_lines("zone=c 0 0\n")
+    expect listed_blocks().size == 1
+    expect output("query db") == before + "zone=c 0 0\n"
+  })
+}
+
+type Harm = unharmed | flipped(u16) | cut(u16) | removed
+
+// One write, which ends up in a file of its own. `turn` says when that file is discarded.
+data Fate { rows: Rows, harm: Harm, turn: Few }
+type Fates = List<Fate> where it.size <= 3
+
+fn Harm.apply(self, path: Str) {
+  var contents = copy all_files()[path]
+  match self {
+    :unharmed => return
+    :flipped(bit) => contents[Int(bit / 8) % contents.size] ^= u8(1) << (bit % 8)
+    :cut(size) => contents.truncate(Int(size) % contents.size)
+    :removed => return remove_file(path)
+  }
+
+  write_file(path, contents)
+}
+
+test "discards in any order lose exactly the damaged files' samples" (fates: Fates) with scenarios {
+  set_time_limit(120s)
+  with_tool(() => {
+    var history = List<Line>(), kept = List<Line>()
+    written = fates.filter(fate => not fate.rows.is_empty())
+    write_lines("")
+    for fate in written {
+      expect output("seal db") == ""
+      lines = fate.rows.map(row => row.line())
+      write_to_both(edit history, lines)
+      if fate.harm is :unharmed { kept += lines }
+    }
+
+    files = status().map(line => line.words().list()[..3].map(word => "{word}"))
+    expect files.size == written.size
+    for at, fate in written { fate.harm.apply("db/{files[at][0]}") }
+
+    for at in List.filled_by(written.size, at => Int(at)).sorted_by(at => written[at].turn) {
+      result = run_command("discard db {files[at][0]}")
+      if written[at].harm is :unharmed {
+        expect result == not_damaged()
+      } else {
+        expect result == CommandResult { stdout: "discarded {files[at].join(" ")}\n" }
+      }
+    }
+
+    check_everything(kept)
+    write_to_both(edit kept, [Line { source: :a, time: 0, value: 1 }])
+    for command in ["seal db", "merge db"] { expect output(command) == "" }
+    check_everything(kept)
+  })
+}
+
+test "a file of an earlier format is discarded only if it's damaged" with scenarios {
+  name = each("2.block", "3.log")
+  files = each(first_format, second_format)
+  with_tool(() => {
+    for (file, contents) in files { write_file("db/{file}", contents) }
+    expect run_command("discard db {name}") == not_damaged()
+    Harm.flipped(100).apply("db/{name}")
+    expect output("discard db {name}").starts_with("discarded {name} from=")
+    expect output("query db") != ""
+  })
+}
