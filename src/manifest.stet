@@ -46,6 +46,9 @@ pub fn Manifest.span_of(self, name: Str) -> Span? {
 
 // Lists just the file of this name, so that it can be read by itself.
 pub fn Manifest.only(self, name: Str) -> Manifest {
+  claim every listed in result.blocks { block_name(listed.number) == name }
+  claim result.log is none or result.log_name() == name
+
   Manifest {
     ..self,
     blocks: @blocks.filter(listed => name == block_name(listed.number)),
@@ -55,6 +58,14 @@ pub fn Manifest.only(self, name: Str) -> Manifest {
 
 // Lists every file but the one of this name, which is noted as discarded.
 pub fn Manifest.without(self, name: Str) -> Manifest {
+  // The other blocks keep their order, which decides whose value wins.
+  claim result.blocks == @blocks.filter(listed => block_name(listed.number) != name)
+  claim if name == @log_name() {
+    result.log is none
+  } else {
+    result.log == @log and result.log_number == @log_number
+  }
+
   var next = if name == @log_name() { @with_new_log() } else { self }
   next.blocks.retain(listed => name != block_name(listed.number))
   next.discarded.push(name)

@@ -148,6 +148,17 @@ pub type NotDiscarded = unlisted | sound
 // Forgets and removes a file that's missing or damaged, and returns the span that it had. It isn't
 // a Writer's job, since a Writer also removes an interrupted run's leftovers, which may be sound.
 pub fn discard(folder: Path, name: Str) -> Span {
+  // It changes nothing until it has found that file damaged, and it removes no other.
+  claim before Manifest.save(saved, _) {
+    last read_manifest(_) returned listed
+      and last is_damaged(_, checked) returned true
+      and checked == listed.only(name)
+      and saved == listed.without(name)
+  }
+
+  claim before remove_file(_, removed, _) { removed == name and Manifest.save returned _ }
+  claim never uses files except [files.read, io.lock, Manifest.save, remove_file]
+
   _lock = wait_for_turn(folder)
   listed = read_manifest(folder)
   span = listed.span_of(name) else fail NotDiscarded.unlisted
@@ -160,6 +171,12 @@ pub fn discard(folder: Path, name: Str) -> Span {
 
 // Whether any of the listed files is missing or damaged. Fails if that can't be told.
 fn is_damaged(folder: Path, listed: Manifest) -> Bool {
+  claim if succeeds {
+    result
+      == (read_in_full failed frames.Damaged(_)
+        or read_in_full failed io.Error { reason: :missing, .. })
+  }
+
   read_in_full(folder, listed) catch e {
     if e is frames.Damaged(_) | io.Error { reason: :missing, .. } { return true }
     fail e
