@@ -35,3 +35,13 @@ if [ -w /dev/full ]; then
     expect_exit 3 sh -c '"$0" "$1" db > /dev/full' "$PROGRAM" "$command"
   done
 fi
+
+# A folder in a file's place can't be read, so it's kept. On a real disk it has a size, which here
+# is less than the log's.
+seq 1000 | sed 's/.*/id=& 0 0/' | expect_exit 0 "$PROGRAM" write other
+"$PROGRAM" status other > listed
+rm other/1.log
+mkdir -p other/1.log/inside
+expect_exit 3 "$PROGRAM" discard other 1.log
+expect_exit 0 "$PROGRAM" status other
+diff listed out
