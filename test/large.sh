@@ -51,3 +51,10 @@ awk 'BEGIN { for (i = 0; i < 200000; i++) printf "id=%0200d 0 %d\n", i, i }' > w
 "$PROGRAM" write wide.db < wide
 check "a large write" "$("$PROGRAM" status wide.db | cut -d ' ' -f 1,5)" "2.block series=200000"
 "$PROGRAM" query wide.db | cmp - wide
+
+# One wrong byte is found in the middle of a large block.
+"$PROGRAM" discard wide.db 2.block 2> refused || true
+check "a sound block" "$(cat refused)" "metrics: that file isn't damaged, so it was kept"
+printf x | dd of=wide.db/2.block bs=1 seek=20000000 conv=notrunc 2> /dev/null
+check "a damaged block" "$("$PROGRAM" discard wide.db 2.block)" "discarded 2.block from=0 to=0"
+check "files after a discard" "$(ls -A wide.db)" manifest

@@ -23,6 +23,7 @@ END
 expect_exit 2 "$PROGRAM" query db
 expect_exit 0 "$PROGRAM" write db < extremes
 echo 'host=a 1 1.5' | expect_exit 1 "$PROGRAM" write db
+printf 'host=a,rack="row 4, left" 0 -92' | expect_exit 1 "$PROGRAM" write db
 expect_exit 0 "$PROGRAM" query db 'rack=row 4, left'
 diff extremes out
 expect_exit 0 "$PROGRAM" seal db
@@ -35,6 +36,14 @@ if [ -w /dev/full ]; then
     expect_exit 3 sh -c '"$0" "$1" db > /dev/full' "$PROGRAM" "$command"
   done
 fi
+
+expect_exit 2 "$PROGRAM" discard db 2.block
+echo junk > db/2.block
+expect_exit 3 "$PROGRAM" query db
+expect_exit 0 "$PROGRAM" discard db 2.block
+echo 'discarded 2.block from=-9223372036854775808 to=9223372036854775807' | diff - out
+expect_exit 0 "$PROGRAM" query db
+diff /dev/null out
 
 # A folder in a file's place can't be read, so it's kept. On a real disk it has a size, which here
 # is less than the log's.
