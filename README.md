@@ -10,8 +10,8 @@ is sealed into a block with its own label index, and neighboring blocks are merg
 
 A sample is a line with its series' labels, a time in milliseconds since 1970, and a value. Both
 numbers may be any signed 64-bit integer. `write` makes the store if it's missing, and stores all of
-its input or none, once that ends. Every line has to end in a newline, so input that's cut off in the
-middle of a line is refused. Input that's cut exactly after a newline can't be noticed.
+its input or none, once that ends. Every line has to end in a newline, so input that's cut off in
+the middle of a line is refused. Input that's cut exactly after a newline can't be noticed.
 
     ./metrics write db <<END
     metric=load,host=web-1,region=eu 1700000000000 42
@@ -35,11 +35,25 @@ Writes seal and merge when that's due, so the other commands are optional:
     ./metrics status db    # lists the blocks and the log
 
 Commands may run at the same time. Writers take turns, and queries don't wait for them. The exit
-code is 1 for a bad line of input, 2 for a bad command line or a folder that isn't a store, and 3
-for a damaged file, an old manifest or a failing disk. [NOTES.md](NOTES.md) has the finer rules.
+code is 1 for a bad line of input, 2 for a bad command line, a folder that isn't a store or a file
+that `discard` won't give up, and 3 for a damaged file, an old manifest or a failing disk.
+[NOTES.md](NOTES.md) has the finer rules.
 
 In one trial, 20 million samples in 10,000 series took 7 s to write, 46 MB on disk and 3 s to print.
 A write holds its input in memory, which was 350 MB there, while the query needed 13 MB.
+
+## Backups and damage
+A backup is the whole folder, copied while nothing writes, without hard links, and restored whole.
+
+A damaged or missing file is reported by each command that needs it. If there's no backup, give up
+on that block or log, by the name that `status` lists:
+
+    ./metrics discard db 2.block
+
+**All of the file's samples are lost, and an older value that one of them had replaced shows
+again.** It prints the span to send again, as in `discarded 2.block from=0 to=7200000`. A sound file
+is never discarded, and nor is one that can't be read. Once the damaged files are gone, every
+command works, and the next write catches up on merges.
 
 ## What's proved
 No proof follows data into a file and back, so that trip is only tested for each of these.
@@ -47,6 +61,8 @@ No proof follows data into a file and back, so that trip is only tested for each
 - A chunk unpacks to exactly the times and values that were packed, however large the jumps.
 - Two lists of labels name the same series exactly when they differ only in order, and a list is
   refused exactly when it repeats a name. Reading and printing labels as text is only tested.
+- A line that doesn't end in a newline is refused, and a write doesn't open the store once any line
+  has been refused. Splitting the input into lines is only tested.
 - Spans cover what's in them. A chunk's is the shortest that covers its samples, and each time in a
   write is in the span of one of its series' chunks. The span of a log's record encloses its chunks'
   spans, and the log's encloses those and what it had before. A block's builder gives it a span that
@@ -63,9 +79,13 @@ No proof follows data into a file and back, so that trip is only tested for each
 - A write syncs the log before it saves the manifest that counts its samples, and succeeds only if
   that save did. A seal or a merge saves its block before it saves the manifest. Which blocks that
   manifest lists, and that a save survives a power cut, is only tested.
-- Apart from unfinished saves, a file is removed only just after a manifest has been saved that
-  doesn't list it, and only if it's named like a log or a block. Which names look like those is only
-  tested. So is refusing an old manifest, and cutting only an unfinished write off the log.
+- Apart from unfinished saves, a write, a seal or a merge removes a file only just after a manifest
+  has been saved that doesn't list it, and only if it's named like a log or a block. Which names
+  look like those is only tested. So is refusing an old manifest, and cutting only an unfinished
+  write off the log.
+- `discard` changes nothing unless reading the named file has just found it damaged or missing. It
+  then saves a manifest that lists every other file as before, and only after that removes the named
+  one, and no other. That reading finds all damage, and none in a sound file, is only tested.
 - A query changes no file, and doesn't take the writers' lock.
 
 ## What's checked as it runs
@@ -77,16 +97,19 @@ No proof follows data into a file and back, so that trip is only tested for each
 ## What's only tested
 - Queries give the same answers as a plain list of what was written, across seals and merges. That
   includes late and repeated samples at the edges of full chunks.
-- A query reads only the files whose span could match, and of a block, only the chunks whose labels
-  and span could. The test watches the disk. In the log it reads every header, and all the chunks of
-  each write whose span could match, since they share a checksum, but unpacks only those that could.
+- A query reads only the files whose span could match, and of a block, only the entries of the
+  series that it selects and the chunks whose labels and span could match. The tests watch the disk.
+  In the log it reads every header, and all the chunks of each write whose span could match, since
+  they share a checksum, but unpacks only those that could.
 - A kill, a power cut or a failing disk at any file operation leaves a command done whole or not at
-  all. Two commands at once act as if one ran after the other.
+  all. Two commands at once act as if one ran after the other. The next writer clears away what
+  a killed command left.
 - Damage to any byte that a query reads is reported, and a seal or a merge never turns it into
   samples.
+- Damaged files can be discarded in any order, and queries then give exactly the others' samples.
 - A manifest from before a seal or a merge is refused, and no file is touched.
-- Stores that earlier builds wrote are still read, in today's format and in the first, which had
-  fewer checksums.
+- Stores that earlier builds wrote are still read, in both earlier formats. The first had fewer
+  checksums, and neither had a list of discarded files.
 - When seals and merges fall due.
 
 ## The code
