@@ -1,9 +1,7 @@
 # Notes
 
 ## Open questions about the spec
-- **Should `discard` get past a crash's leftovers when a listed file is missing?** It doesn't. Such
-  a folder is refused as if its manifest were old, since the leftover may have the only copy of the
-  missing samples. The message names the leftover, and `discard` works once that's been moved away.
+None.
 
 ## Rules that must always hold
 1. Every sample that was accepted comes back exactly, however large the jump from the one before.
@@ -18,6 +16,10 @@
 8. `discard` never removes a sound file, and every sample in the other files stays.
 9. Nothing is discarded unasked, and nothing expires by itself.
 10. A newer build reads every older store. An older build needn't read a newer one.
+11. In a summary, each sample that the same query would print counts in exactly one line, and no
+    other sample counts, however the store is sealed or merged.
+12. Every figure printed is exact, apart from the mean's one rounding. None is wrapped, capped, or
+    made from only some of its samples.
 
 ## Other rules
 - A series has at least one label. A name is ASCII letters, digits and `_`, doesn't start with a
@@ -32,6 +34,14 @@
   literal.
 - A missing label counts as empty, so `zone=` selects series without it and `zone!=` those with it.
 - A query prints series in order of their labels, and each one's samples in order of time.
+- `summarize` reads just what the same query would, changes no file and doesn't wait for writers.
+  Beyond what that query needs, its memory grows only with the lines that it prints.
+- `summarize` prints nothing until it has read every sample, so nothing at all if it meets damage.
+- `summarize` exits with 2 for an unknown kind, a step that isn't a positive 64-bit whole number, or
+  a bad or repeated name in `--by`. An empty name beside a comma is bad, and so is one with a space.
+- An option that's given twice has its last value, so `--by host --by region` is `--by region`.
+- A bucket that starts before the least 64-bit time is printed with that least time.
+- A counter that restarts below zero adds that negative value to its `increase`.
 - The two hours that make a seal due are the samples', and the machine's clock is never read. The
   log is also sealed once it has 32 MiB. A seal takes the whole log, so a backfill makes one long
   block, and blocks' spans overlap if samples came late.
@@ -53,6 +63,8 @@
   in any order. It leaves merges, and clearing away a crash's leftovers, to the next writer.
 - A `discard` that's killed or exits with 3 may have been done, without printing the span. Then
   `status` no longer lists the file, and the next writer removes it if it's still there.
+- `discard` is refused while a listed file is missing and a crash's leftover is there, since that
+  may have the only copy of the missing samples. It works once the named leftover is moved away.
 - A backup is the whole folder, copied while nothing writes, without hard links, and restored whole.
 - Every command stops with 3, and changes nothing, if the folder has a log or a block that the
   manifest doesn't list and an interrupted command couldn't have left. While a listed file is
