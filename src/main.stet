@@ -10,13 +10,16 @@ import streams
 import system
 import ./batch { Batch, Series }
 import ./block
+import ./buckets { Buckets }
 import ./conditions { Query }
+import ./figures { Kind, Measure }
 import ./frames
 import ./labels
 import ./log
 import ./manifest
 import ./samples { Span }
 import ./store
+import ./summaries { Groups }
 
 // A log or a block is only ever removed by a commit or a discard, whose claims say when.
 claim never uses io.remove except [store.remove_file, file_changes.remove_temps]
@@ -40,6 +43,8 @@ type Command =
   | write(store: cli.File)
   // print the samples that meet each condition: name=value, name!=value, name~glob or name!~glob
   | query(store: cli.File, conditions: List<Text>, QueryOptions)
+  // print the count, sum, min, max, mean, last or increase of the samples that query would print
+  | summarize(store: cli.File, kind: Kind, conditions: List<Text>, QueryOptions, SummaryOptions)
   // seal the log into a block now
   | seal(store: cli.File)
   // merge the blocks into as few as possible now
@@ -55,8 +60,13 @@ data QueryOptions {
   stats: Bool,  // say on standard error how much was opened
 } where (from else Int.min_value()) <= (to else Int.max_value()), "--from is after --to"
 
+data SummaryOptions {
+  step: buckets.Step?,  // cut time into buckets that start at multiples of this
+}
+
 Command is cli.Cli
 QueryOptions is cli.Cli { from as "--from TIME", to as "--to TIME" }
+SummaryOptions is cli.Cli { step as "--step MS" }
 
 data BadLine { number: Int, message: Text }
 data BadCondition { text: Text }
@@ -109,16 +119,19 @@ fn write(folder: Path) {
   }
 }
 
+fn parse_query(condition_texts: [Text], options: QueryOptions) -> Query {
+  Query {
+    conditions: condition_texts.map(text => conditions.parse(text) else fail BadCondition { text }),
+    span: Span { first: options.from else Int.min_value(), last: options.to else Int.max_value() },
+  }
+}
+
 fn print_samples(folder: Path, condition_texts: [Text], options: QueryOptions) {
   // A query changes no file, and doesn't wait for a writer's lock.
   claim never uses files except [files.read]
   claim io.lock never called
 
-  query = Query {
-    conditions: condition_texts.map(text => conditions.parse(text) else fail BadCondition { text }),
-    span: Span { first: options.from else Int.min_value(), last: options.to else Int.max_value() },
-  }
-
+  query = parse_query(condition_texts, options)
   var line = "", opened = store.Opened {}
   io.with_stdout(print => {
     opened = store.snapshot(folder, query).scan((series, found) => {
@@ -131,9 +144,33 @@ fn print_samples(folder: Path, condition_texts: [Text], options: QueryOptions) {
     })
   })
 
-  if options.stats {
-    io.print_error("opened blocks={opened.blocks} chunks={opened.chunks}")
-  }
+  if options.stats { print_stats(opened) }
+}
+
+fn print_summary(
+  folder: Path,
+  kind: Kind,
+  condition_texts: [Text],
+  options: QueryOptions,
+  shape: SummaryOptions,
+) {
+  // Like a query, it changes no file, and doesn't wait for a writer's lock.
+  claim never uses files except [files.read]
+  claim io.lock never called
+
+  query = parse_query(condition_texts, options)
+  var groups = Groups.new(Measure {
+    kind,
+    buckets: if shape.step is some(step) { :stepped(step) } else { :single(options.from else 0) },
+  })
+
+  opened = store.snapshot(folder, query).scan((series, found) => groups.add(series, found))
+  io.with_stdout(print => groups.each_line(print))
+  if options.stats { print_stats(opened) }
+}
+
+fn print_stats(opened: store.Opened) {
+  io.print_error("opened blocks={opened.blocks} chunks={opened.chunks}")
 }
 
 fn seal(folder: Path) {
@@ -174,6 +211,9 @@ fn run(command: Command) {
   match command {
     :write(folder) => write(folder.path())
     :query(folder, conditions, options) => print_samples(folder.path(), conditions, options)
+    :summarize(folder, kind, conditions, options, shape) => {
+      print_summary(folder.path(), kind, conditions, options, shape)
+    }
     :seal(folder) => seal(folder.path())
     :merge(folder) => merge(folder.path())
     :status(folder) => print_status(folder.path())

@@ -60,7 +60,7 @@ test "a series is one series across blocks and the log, and the newest value win
   })
 }
 
-test "a query opens only the blocks and chunks that could match" with scenarios {
+test "a query or a summary opens only the blocks and chunks that could match" with scenarios {
   with_tool(() => {
     for start in [0, 1000] {
       write_lines(
@@ -80,6 +80,7 @@ test "a query opens only the blocks and chunks that could match" with scenarios 
     ]
     for (query, counts) in opened {
       expect run_command("query db --stats {query}").stderr == "opened {counts}\n"
+      expect run_command("summarize db increase --stats {query}").stderr == "opened {counts}\n"
     }
   })
 }
@@ -184,7 +185,7 @@ test "a file isn't a store, for any command, and nor is a path through one" with
   path = each("db", "db/", "db/below")
   command = each(
     ["write", "query", "seal", "merge", "status"].map(verb => "{verb} {path}")
-      + ["discard {path} 1.log"]
+      + ["discard {path} 1.log", "summarize {path} count"]
   )
   scenarios.run(main, autostart: false, files: [("db", "precious")], () => {
     expect run_command(command) == refusal(2, "there's no store in that folder")
@@ -998,5 +999,69 @@ test "a file of an earlier format is discarded only if it's damaged" with scenar
     Harm.flipped(100).apply("db/{name}")
     expect output("discard db {name}").starts_with("discarded {name} from=")
     expect output("query db") != ""
+  })
+}
+
+// ## Summaries
+
+// Makes 2.block, and a log that replaces one of its values.
+fn write_requests() {
+  first = """
+    m=req,host=a,region=eu 0 100
+    m=req,host=a,region=eu 1800000 160
+    m=req,host=a,region=eu 3600000 999
+    m=req,host=a,region=eu 7200000 30
+    m=req,host=b 0 7
+    m=req,host=b 3600000 10
+    m=req,host=c,region=eu 1800000 5
+    m=req,host=c,region=eu 3599999 12
+    m=temp,host=a -11 4
+    m=temp,host=a -10 -1
+    m=temp,host=a -1 -2
+    m=temp,host=a 20 2
+    m=temp,host=a 29 3
+    m=big,host=a -9223372036854775808 9223372036854775807
+    m=big,host=b -9223372036854775807 9223372036854775807
+    """
+  write_lines("{first}\n")
+  write_lines("region=eu,host=a,m=req 3600000 200\nregion=eu,host=a,m=req 7300000 45\n")
+}
+
+test "a summary has a line for each series and bucket with a sample" with scenarios {
+  with_tool(() => {
+    write_requests()
+    expect output("summarize db mean m=temp --step 10")
+      == "host=a,m=temp -20 4\nhost=a,m=temp -10 -2\nhost=a,m=temp 20 3\n"
+    expect output("summarize db sum m=temp --step 10 --from 25") == "host=a,m=temp 20 3\n"
+    expect output("summarize db count m=none") == ""
+  })
+}
+
+test "with no step, the one bucket's time is --from, or else 0" with scenarios {
+  with_tool(() => {
+    write_requests()
+    expect output("summarize db max m=req host=a") == "host=a,m=req,region=eu 0 200\n"
+    expect output("summarize db count m=temp --to -1") == "host=a,m=temp 0 3\n"
+    expect output("summarize db count m=temp --from -5") == "host=a,m=temp -5 3\n"
+  })
+}
+
+test "a summary with a wrong command line is refused" with scenarios {
+  with_tool(() => {
+    expect run_command("summarize db count") == refusal(2, "there's no store in that folder")
+    write_requests()
+    for (arguments, complaint) in [
+      ("", "KIND"),
+      ("median", "KIND"),
+      ("count --step 0", "--step"),
+      ("count --step -5", "--step"),
+      ("count --step 1.5", "--step"),
+      ("count --step 9223372036854775808", "--step"),
+      ("count --from 2 --to 1", "--from is after --to"),
+      ("count host", "isn't a condition"),
+    ] {
+      result = run_command("summarize db {arguments}")
+      expect result.exit_code == 2 and result.stdout == "" and result.stderr.contains(complaint)
+    }
   })
 }

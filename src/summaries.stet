@@ -1,0 +1,30 @@
+// Puts the series that a query finds into groups, and prints each group's figures.
+import ./figures { Measure, Timeline }
+import ./labels { Labels }
+import ./samples { Sample }
+
+pub type Groups {
+  measure: Measure,
+  timelines: Map<Labels, Timeline> = Map(),
+  latest: (Labels, Sample)? = none,  // The last sample that was added, and its series.
+}
+
+pub fn Groups.new(measure: Measure) -> Groups { Groups { measure } }
+
+// The samples have to come as a scan gives them: one series after another, each in order of time.
+pub fn Groups.add(edit self, series: Labels, run: [Sample]) {
+  last = run.last() else return
+  previous = if @latest is some((labels, sample)) and labels == series { sample } else { none }
+  @timelines.get_or_insert(series, Timeline.new(@measure)).add(previous, run)
+  @latest = (series, last)
+}
+
+// Calls `print` with each line, in order of labels and then of time.
+pub fn Groups.each_line<E>(take self, print: fn([u8]) fails E) {
+  var groups = (take @timelines).into_list()
+  groups.sort_with((a, b) => a.0 < b.0)
+  for (group, timeline) in groups {
+    name = group.text()
+    for (time, figure) in timeline.figures() { print("{name} {time} {figure}\n") }
+  }
+}
