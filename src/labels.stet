@@ -73,8 +73,27 @@ pub fn Labels.value_of(self, name: Str) -> Str {
   label.value
 }
 
+// Returns just the labels that have one of these names. There may be none.
+pub fn Labels.only(self, names: [Text]) -> Labels {
+  Labels { sorted: @sorted.filter(label => names.has(label.name)) }
+}
+
 pub fn is_name(text: Str) -> Bool {
   not text.is_empty() and not text[0].is_digit() and text.bytes.all(byte => name_chars.has(byte))
+}
+
+// Reads a list such as `region,metric`, which may be empty.
+pub fn parse_names(text: Str) -> List<Text> {
+  var names = List<Text>()
+  if text.is_empty() { return names }
+
+  for name in text.split(',') {
+    if not is_name(name) { fail Mistake.bad_name }
+    if names.has(name) { fail Mistake.repeated_name }
+    names.push(name)
+  }
+
+  names
 }
 
 pub fn parse(text: Str) -> Labels {

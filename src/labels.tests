@@ -46,3 +46,12 @@ test "each mistake is named" {
   expect parse("a=b\tc") fails :control
   for text in ["a=1,b=2,a=3", "a=1,a=1"] { expect parse(text) fails :repeated_name }
 }
+
+test "a list of names may be empty, but has no bad or repeated name" {
+  expect parse_names("") == [] and parse_names("b,a,B") == ["b", "a", "B"]
+  for text in [",", "a,", ",a", "a,,b", "a, b", " ", "1a", "a=1", "*"] {
+    expect parse_names(text) fails :bad_name
+  }
+
+  expect parse_names("a,b,a") fails :repeated_name
+}

@@ -62,14 +62,16 @@ data QueryOptions {
 
 data SummaryOptions {
   step: buckets.Step?,  // cut time into buckets that start at multiples of this
+  by: Text?,            // join the series that agree on these labels, such as region,metric
 }
 
 Command is cli.Cli
 QueryOptions is cli.Cli { from as "--from TIME", to as "--to TIME" }
-SummaryOptions is cli.Cli { step as "--step MS" }
+SummaryOptions is cli.Cli { step as "--step MS", by as "--by NAMES" }
 
 data BadLine { number: Int, message: Text }
 data BadCondition { text: Text }
+data BadNames { message: Text }
 
 const byte_order_mark = "\u{feff}"
 
@@ -126,6 +128,10 @@ fn parse_query(condition_texts: [Text], options: QueryOptions) -> Query {
   }
 }
 
+fn parse_by(text: Text?) -> List<Text>? {
+  labels.parse_names(try text) catch e { fail BadNames { message: e.message } }
+}
+
 fn print_samples(folder: Path, condition_texts: [Text], options: QueryOptions) {
   // A query changes no file, and doesn't wait for a writer's lock.
   claim never uses files except [files.read]
@@ -159,11 +165,12 @@ fn print_summary(
   claim io.lock never called
 
   query = parse_query(condition_texts, options)
-  var groups = Groups.new(Measure {
+  measure = Measure {
     kind,
     buckets: if shape.step is some(step) { :stepped(step) } else { :single(options.from else 0) },
-  })
+  }
 
+  var groups = Groups.new(measure, parse_by(shape.by))
   opened = store.snapshot(folder, query).scan((series, found) => groups.add(series, found))
   io.with_stdout(print => groups.each_line(print))
   if options.stats { print_stats(opened) }
@@ -231,6 +238,7 @@ fn main() -> u8 {
     return match e {
       BadLine(line) => report(1, "line {line.number}: {line.message}. Nothing was stored")
       BadCondition(bad) => report(2, "\"{bad.text}\" isn't a condition, such as host=a")
+      BadNames(bad) => report(2, "--by: {bad.message}")
       store.NotAStore(:no_manifest) | io.Error { reason: :not_folder, .. } => {
         report(2, "there's no store in that folder")
       }

@@ -1046,6 +1046,28 @@ test "with no step, the one bucket's time is --from, or else 0" with scenarios {
   })
 }
 
+test "--by joins the series that agree on its labels" with scenarios {
+  with_tool(() => {
+    write_requests()
+    expect output("summarize db increase m=req --step 3600000 --by region")
+      == "* 0 0\n* 3600000 3\nregion=eu 0 67\nregion=eu 3600000 40\nregion=eu 7200000 45\n"
+    expect output("summarize db sum m=big --step 1000 --by region,m")
+      == "m=big -9223372036854775808 18446744073709551614\n"
+    expect output("summarize db last m=req --by '' --from 1 --to 3600000") == "* 1 222\n"
+  })
+}
+
+test "groups are spelled and ordered as in a query, so write accepts them" with scenarios {
+  // This isn't the order of their text, or of the series that they come from.
+  groups = ["a=x", "a=x,a1=y", `a="x y"`, "a=x!", "a1=y"]
+  with_tool(() => {
+    write_lines(List.filled_by(groups.size, at => "A={9 - at},{groups[at]} 0 1\n").join(""))
+    lines = output("summarize db sum --by a1,a")
+    expect lines == groups.map(group => "{group} 0 1\n").join("")
+    expect output("write other", lines) == "" and output("query other") == lines
+  })
+}
+
 test "a summary with a wrong command line is refused" with scenarios {
   with_tool(() => {
     expect run_command("summarize db count") == refusal(2, "there's no store in that folder")
@@ -1057,6 +1079,8 @@ test "a summary with a wrong command line is refused" with scenarios {
       ("count --step -5", "--step"),
       ("count --step 1.5", "--step"),
       ("count --step 9223372036854775808", "--step"),
+      ("count --by host,1a", "--by: a label's name is"),
+      ("count --by host,m,host", "--by: two labels have the same name"),
       ("count --from 2 --to 1", "--from is after --to"),
       ("count host", "isn't a condition"),
     ] {

@@ -5,17 +5,22 @@ import ./samples { Sample }
 
 pub type Groups {
   measure: Measure,
+  by: List<Text>?,  // The labels that a group's series agree on. If it's none, each is a group.
   timelines: Map<Labels, Timeline> = Map(),
   latest: (Labels, Sample)? = none,  // The last sample that was added, and its series.
 }
 
-pub fn Groups.new(measure: Measure) -> Groups { Groups { measure } }
+pub fn Groups.new(measure: Measure, take by: List<Text>?) -> Groups { Groups { measure, by } }
+
+fn Groups.group_of(self, series: Labels) -> Labels {
+  if @by is some(names) { series.only(names) } else { series }
+}
 
 // The samples have to come as a scan gives them: one series after another, each in order of time.
 pub fn Groups.add(edit self, series: Labels, run: [Sample]) {
   last = run.last() else return
   previous = if @latest is some((labels, sample)) and labels == series { sample } else { none }
-  @timelines.get_or_insert(series, Timeline.new(@measure)).add(previous, run)
+  @timelines.get_or_insert(@group_of(series), Timeline.new(@measure)).add(previous, run)
   @latest = (series, last)
 }
 
@@ -24,7 +29,7 @@ pub fn Groups.each_line<E>(take self, print: fn([u8]) fails E) {
   var groups = (take @timelines).into_list()
   groups.sort_with((a, b) => a.0 < b.0)
   for (group, timeline) in groups {
-    name = group.text()
+    name = if group.sorted.is_empty() { "*" } else { group.text() }
     for (time, figure) in timeline.figures() { print("{name} {time} {figure}\n") }
   }
 }
