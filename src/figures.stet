@@ -8,17 +8,23 @@ pub type Kind = count | sum | min | max | mean | last | increase
 // What a summary works out for each group.
 pub data Measure { kind: Kind, buckets: Buckets }
 
+// A sample's value, and the time of its bucket.
+data Placed { bucket: Int, value: Int }
+
+fn Measure.place(self, sample: Sample) -> Placed {
+  Placed { bucket: @buckets.time_of(sample.time), value: sample.value }
+}
+
 // `previous` is the sample before this one in its series, if that's in the summary too.
-fn Measure.amount(self, previous: Sample?, sample: Sample) -> i128 {
+fn Kind.amount(self, previous: Placed?, sample: Placed) -> i128 {
   value = i128(sample.value)
-  match @kind {
+  match self {
     :count => 1
     :sum | :min | :max | :mean => value
     :last => {
       // A later value in the same bucket takes the place of the one before it.
       earlier = previous else return value
-      is_same_bucket = @buckets.time_of(earlier.time) == @buckets.time_of(sample.time)
-      if is_same_bucket { value - earlier.value } else { value }
+      if earlier.bucket == sample.bucket { value - earlier.value } else { value }
     }
     :increase => {
       earlier = previous else return 0
@@ -55,11 +61,12 @@ pub fn Timeline.new(measure: Measure) -> Timeline { Timeline { measure } }
 
 // Adds samples of one series, in order of time. `previous` is the last of that series to be added.
 pub fn Timeline.add(edit self, previous: Sample?, run: [Sample]) {
-  var earlier = previous
+  var earlier = previous.map(sample => @measure.place(sample))
   for sample in run {
-    edit tally = @by_time.get_or_insert(@measure.buckets.time_of(sample.time), Tally {})
-    tally.add(@measure.kind, @measure.amount(earlier, sample))
-    earlier = sample
+    placed = @measure.place(sample)
+    edit tally = @by_time.get_or_insert(placed.bucket, Tally {})
+    tally.add(@measure.kind, @measure.kind.amount(earlier, placed))
+    earlier = placed
   }
 }
 

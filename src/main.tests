@@ -1094,6 +1094,50 @@ test "a summary with a wrong command line is refused" with scenarios {
   })
 }
 
+test "a summary reports a damaged or missing block" with scenarios {
+  with_tool(() => {
+    write_requests()
+    write_file("db/2.block", "junk")
+    expect run_command("summarize db count --by ''") == refusal(3, "db/2.block is damaged")
+    remove_file("db/2.block")
+    expect run_command("summarize db count") == refusal(3, "db/2.block: no such file or folder")
+  })
+}
+
+test "a summary that meets damage at any byte prints no figure" with scenarios {
+  set_time_limit(120s)
+  file = each("db/manifest", "db/6.block", "db/7.log")
+  grouping = each(Grouping.each_series, :together)
+  with_tool(() => {
+    fill_store()
+    whole = all_files()[file]
+    for at in 0..whole.size {
+      write_file(file, whole)
+      Harm.flipped(u16(8 * at + at % 8)).apply(file)
+      expect run_command("summarize db sum host!=x pod!=x {grouping.arguments}")
+        == refusal(3, "{file} is damaged")
+    }
+  })
+}
+
+test "a summary and a writer at once act as if one ran after the other" with scenarios {
+  set_time_limit(120s)
+  action = each(Action.write, :write_and_upkeep, :seal, :merge)
+  summary = ("summarize db sum --by ''", "")
+  writer = (action.arguments, action.input)
+  (first, second) = each((summary, writer), (writer, summary))
+  with_tool(() => {
+    fill_store()
+    check_concurrent(
+      first.0,
+      second.0,
+      reads: ["query db"],
+      first_input: first.1,
+      second_input: second.1,
+    )
+  })
+}
+
 // ## A plain model of summaries
 
 table Grouping | arguments: Str {

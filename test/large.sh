@@ -35,11 +35,23 @@ done
 wait $first
 wait $second
 
+# Each series' lines were sent in order of time.
+increases=$(awk '{
+  split($1, label, ",")
+  line = sprintf("%s %.0f", label[2], $2 - $2 % 3600000)
+  total[line] += !($1 in last) ? 0 : $3 < last[$1] ? $3 : $3 - last[$1]
+  last[$1] = $3
+} END { for (line in total) printf "%s %.0f\n", line, total[line] }' sent.a sent.b | LC_ALL=C sort)
+
+hourly_increases() { "$PROGRAM" summarize db increase --step 3600000 --by pod; }
+
 expected=$(cat sent.a sent.b | LC_ALL=C sort | cksum)
 check "after the writes" "$("$PROGRAM" query db | LC_ALL=C sort | cksum)" "$expected"
+check "increases after the writes" "$(hourly_increases)" "$increases"
 "$PROGRAM" seal db
 "$PROGRAM" merge db
 check "after a merge" "$("$PROGRAM" query db | LC_ALL=C sort | cksum)" "$expected"
+check "increases after a merge" "$(hourly_increases)" "$increases"
 check "files" "$(ls db | wc -l)" 2
 check "under 3 bytes a sample" $(($(cat db/* | wc -c) < 3 * 2880000)) 1
 
@@ -51,6 +63,7 @@ awk 'BEGIN { for (i = 0; i < 200000; i++) printf "id=%0200d 0 %d\n", i, i }' > w
 "$PROGRAM" write wide.db < wide
 check "a large write" "$("$PROGRAM" status wide.db | cut -d ' ' -f 1,5)" "2.block series=200000"
 "$PROGRAM" query wide.db | cmp - wide
+"$PROGRAM" summarize wide.db last --by id | cmp - wide
 
 # One wrong byte is found in the middle of a large block.
 "$PROGRAM" discard wide.db 2.block 2> refused || true

@@ -29,12 +29,15 @@ diff extremes out
 expect_exit 0 "$PROGRAM" seal db
 expect_exit 0 "$PROGRAM" query db
 diff extremes out
+expect_exit 0 "$PROGRAM" summarize db increase --from 0 --by rack
+echo 'rack="row 4, left" 0 18446744073709551615' | diff - out
 
 # Output that can't be written is a failing disk.
 if [ -w /dev/full ]; then
   for command in query status; do
     expect_exit 3 sh -c '"$0" "$1" db > /dev/full' "$PROGRAM" "$command"
   done
+  expect_exit 3 sh -c '"$0" summarize db sum > /dev/full' "$PROGRAM"
 fi
 
 expect_exit 2 "$PROGRAM" discard db 2.block
