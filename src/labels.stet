@@ -75,6 +75,10 @@ pub fn Labels.value_of(self, name: Str) -> Str {
 
 // Returns just the labels that have one of these names. There may be none.
 pub fn Labels.only(self, names: [Text]) -> Labels {
+  claim every label: Label {
+    result.sorted.has(label) == (@sorted.has(label) and names.has(label.name))
+  }
+
   Labels { sorted: @sorted.filter(label => names.has(label.name)) }
 }
 

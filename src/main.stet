@@ -164,6 +164,9 @@ fn print_summary(
   claim never uses files except [files.read]
   claim io.lock never called
 
+  // No figure is printed until every sample has been read.
+  claim before io.with_stdout(_) { store.Snapshot.scan returned _ }
+
   query = parse_query(condition_texts, options)
   measure = Measure {
     kind,
