@@ -17,6 +17,9 @@ fn Measure.place(self, sample: Sample) -> Placed {
 
 // `previous` is the sample before this one in its series, if that's in the summary too.
 fn Kind.amount(self, previous: Placed?, sample: Placed) -> i128 {
+  // A counter that restarts never takes away from an increase.
+  claim if self is :increase and sample.value >= 0 { result >= 0 }
+
   value = i128(sample.value)
   match self {
     :count => 1
@@ -34,10 +37,57 @@ fn Kind.amount(self, previous: Placed?, sample: Placed) -> i128 {
   }
 }
 
+// The amounts that a run of one series brings to the bucket at `time`.
+pub spec fn Measure.amounts(self, previous: Sample?, run: [Sample], time: Int) -> [i128] {
+  // There's one for each of the bucket's samples, and none for any other.
+  claim result.size == run.count(sample => @buckets.time_of(sample.time) == time)
+  claim if @kind is :count { result.sum() == result.size }
+  claim if @kind is :sum | :min | :max | :mean {
+    result == run
+      .filter(sample => @buckets.time_of(sample.time) == time)
+      .map(sample => i128(sample.value))
+  }
+
+  sample = run.last() else return []
+  rest = run[..run.size - 1]
+  earlier = (rest.last() else previous).map(other => @place(other))
+  if @place(sample).bucket != time { return @amounts(previous, rest, time) }
+
+  @amounts(previous, rest, time) + [@kind.amount(earlier, @place(sample))]
+}
+
+// Whether `total` is the exact sum of the amounts, or the least or greatest if that's the kind.
+spec fn is_total(kind: Kind, amounts: [i128], total: i128) -> Bool {
+  match kind {
+    :min => amounts.has(total) and every amount in amounts { total <= amount }
+    :max => amounts.has(total) and every amount in amounts { total >= amount }
+    :count | :sum | :mean | :last | :increase => total == amounts.sum()
+  }
+}
+
+// Whether `mean` is the nearest whole number to `sum / count`, with halves going away from zero.
+spec fn is_rounded(sum: Int, count: Int, mean: i128) -> Bool {
+  excess = 2 * (mean * count - sum)
+  if sum >= 0 { -count < excess <= count } else { -count <= excess < count }
+}
+
+spec fn is_figure(kind: Kind, amounts: [i128], figure: i128) -> Bool {
+  if kind is :mean { return is_rounded(amounts.sum(), amounts.size, figure) }
+  is_total(kind, amounts, figure)
+}
+
 // An amount is within 2^64 of 0, so the total has room for as many as an Int can count.
-type Tally { count: Int = 0, total: i128 = 0 }
+type Tally { count: Int = 0, total: i128 = 0, amounts: ProofOnly<List<i128>> = proof_only([]) }
+
+spec fn Tally.is_exact(self, kind: Kind) -> Bool {
+  @count > 0 and @count == @amounts.size and is_total(kind, @amounts, @total)
+}
 
 fn Tally.add(edit self, kind: Kind, amount: i128) {
+  proved require @is_exact(kind) or (@count == 0 and @amounts.size == 0)
+
+  claim @is_exact(kind) and @amounts == old @amounts + [amount]
+
   @total = match kind {
     _ if @count == 0 => amount
     :min => min(@total, amount)
@@ -46,23 +96,42 @@ fn Tally.add(edit self, kind: Kind, amount: i128) {
   }
 
   @count += 1
+  @amounts = proof_only(@amounts + [amount])
 }
 
 fn Tally.figure(self, kind: Kind) -> i128 {
+  claim if @is_exact(kind) { is_figure(kind, @amounts, result) }
+
   if kind is not :mean { return @total }
 
   @total.div_round(@count, :half_up) else panic("a bucket has at least one sample")
 }
 
 // A group's buckets that have a sample.
-pub type Timeline { measure: Measure, by_time: Map<Int, Tally> = Map() }
+pub type Timeline { pub readonly measure: Measure, by_time: Map<Int, Tally> = Map() }
+  claim every _, tally in @by_time { tally.is_exact(@measure.kind) }
 
 pub fn Timeline.new(measure: Measure) -> Timeline { Timeline { measure } }
 
+// The amounts that have been brought to the bucket at `time`.
+pub spec fn Timeline.amounts(self, time: Int) -> [i128] {
+  if @by_time.get(time) is some(tally) { tally.amounts } else { [] }
+}
+
 // Adds samples of one series, in order of time. `previous` is the last of that series to be added.
 pub fn Timeline.add(edit self, previous: Sample?, run: [Sample]) {
+  claim every time: Int {
+    @amounts(time) == (old self).amounts(time) + @measure.amounts(previous, run, time)
+  }
+
   var earlier = previous.map(sample => @measure.place(sample))
-  for sample in run {
+  for done, sample in run {
+    invariant earlier == (run[..done].last() else previous).map(other => @measure.place(other))
+    invariant every _, tally in @by_time { tally.is_exact(@measure.kind) }
+    invariant every time: Int {
+      @amounts(time) == (old self).amounts(time) + @measure.amounts(previous, run[..done], time)
+    }
+
     placed = @measure.place(sample)
     edit tally = @by_time.get_or_insert(placed.bucket, Tally {})
     tally.add(@measure.kind, @measure.kind.amount(earlier, placed))
@@ -72,6 +141,13 @@ pub fn Timeline.add(edit self, previous: Sample?, run: [Sample]) {
 
 // Returns each bucket's time and figure, in order of time.
 pub fn Timeline.figures(self) -> List<(Int, i128)> {
+  claim result.strictly_sorted((a, b) => a.0 < b.0)
+  claim every time: Int {
+    (@amounts(time).size > 0) == any line in result { line.0 == time }
+  }
+
+  claim every line in result { is_figure(@measure.kind, @amounts(line.0), line.1) }
+
   var figures = @by_time.map((time, tally) => (time, tally.figure(@measure.kind)))
   figures.sort_by_int(((time, _)) => time)
   figures
