@@ -152,3 +152,45 @@ pub fn Timeline.figures(self) -> List<(Int, i128)> {
   figures.sort_by_int(((time, _)) => time)
   figures
 }
+
+// ## What a whole series brings to a bucket
+
+// It doesn't matter where chunks, seals and merges cut a series into runs.
+pub proof fn cuts_are_ignored(measure: Measure, early: [Sample], late: [Sample], time: Int) {
+  claim measure.amounts(none, early + late, time)
+    == measure.amounts(none, early, time) + measure.amounts(early.last(), late, time)
+
+  if late.size > 0 {
+    cuts_are_ignored(measure, early, late[..late.size - 1], time)
+  }
+}
+
+pub proof fn last_is_latest(measure: Measure, series: [Sample], time: Int) {
+  require measure.kind is :last, series.strictly_sorted((a, b) => a.time < b.time)
+
+  claim measure.amounts(none, series, time).sum()
+    == (series.last_where(sample => measure.buckets.time_of(sample.time) == time)?.value else 0)
+
+  if series.size > 0 { last_is_latest(measure, series[..series.size - 1], time) }
+}
+
+pub proof fn increase_adds_rises(measure: Measure, series: [Sample], time: Int) {
+  require measure.kind is :increase
+
+  claim measure.amounts(none, series, time).sum() == range_list(0, series.size).sum(at => {
+    if measure.buckets.time_of(series[at].time) == time { rise(series, at) } else { 0 }
+  })
+
+  if series.size > 0 {
+    increase_adds_rises(measure, series[..series.size - 1], time)
+  }
+}
+
+spec fn rise(series: [Sample], at: Int) -> Int {
+  require 0 <= at < series.size
+
+  if at == 0 { return 0 }
+
+  difference = series[at].value - series[at - 1].value
+  if difference >= 0 { difference } else { series[at].value }
+}
