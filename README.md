@@ -42,6 +42,48 @@ that `discard` won't give up, and 3 for a damaged file, an old manifest or a fai
 In one trial, 20 million samples in 10,000 series took 7 s to write, 46 MB on disk and 3 s to print.
 A write holds its input in memory, which was 350 MB there, while the query needed 13 MB.
 
+## Summaries
+`summarize` takes a kind of figure, and then a query's conditions and options. It works on exactly
+the samples that the query would print. These are the requests that each region served in each hour:
+
+    ./metrics write db <<END
+    metric=requests,host=web-1,region=eu 1700002800000 100
+    metric=requests,host=web-1,region=eu 1700004600000 160
+    metric=requests,host=web-1,region=eu 1700006400000 30
+    metric=requests,host=web-2,region=eu 1700002800000 5
+    metric=requests,host=web-2,region=eu 1700004600000 12
+    metric=requests,host=web-3,region=us 1700004600000 7
+    metric=requests,host=web-3,region=us 1700006400000 10
+    END
+    ./metrics summarize db increase metric=requests --step 3600000 --by region
+
+That prints the labels, the time and the figure of each group and bucket that has a sample:
+
+    region=eu 1700002800000 67
+    region=eu 1700006400000 30
+    region=us 1700002800000 0
+    region=us 1700006400000 3
+
+| Kind | Its figure, which is printed in full even beyond 64 bits |
+|-|-|
+| `count`, `sum`, `min`, `max` | That of all the group's samples in the bucket |
+| `mean` | Their sum over their count, rounded to the nearest, with halves away from zero |
+| `last` | The sum of each series' latest value in the bucket |
+| `increase` | The sum of each sample's rise from the one before it in its series, however far back |
+
+For `increase`, a lower value means that the counter restarted, so it adds that value. A series'
+first sample in the range adds 0, so the rise into it from before `--from` isn't counted.
+
+`--step MS` cuts time into buckets that start at multiples of MS, and a bucket's time is its start,
+even if that's before `--from`. Without it there's one bucket, whose time is `--from`, or else 0.
+
+`--by region,metric` joins the series that agree on those labels, and without it each series is its
+own group. A missing label counts as empty. A group that's left with no labels is printed first, as
+`*`, and `--by ''` puts every series in it. `write` accepts any other line whose figure fits 64 bits.
+
+Hourly increases by region for those 20 million samples took 1 s and 13 MB. The figures are held in
+memory until every sample has been read, at about 70 bytes a line and 400 more for each group.
+
 ## Backups and damage
 A backup is the whole folder, copied while nothing writes, without hard links, and restored whole.
 
@@ -86,7 +128,13 @@ No proof follows data into a file and back, so that trip is only tested for each
 - `discard` changes nothing unless reading the named file has just found it damaged or missing. It
   then saves a manifest that lists every other file as before, and only after that removes the named
   one, and no other. That reading finds all damage, and none in a sound file, is only tested.
-- A query changes no file, and doesn't take the writers' lock.
+- A query or a summary changes no file, and doesn't take the writers' lock.
+- Each sample that a summary is given counts once, in its own group and bucket, and no two buckets
+  get the same time. A group has one figure for each bucket with a sample, in order of time. Each is
+  exact, apart from the mean's rounding, wherever the series were cut into chunks. That a summary is
+  given just the query's samples, in the query's order, is only tested. So is reading its options,
+  putting the groups in order and printing their lines.
+- A summary doesn't start printing until reading has finished without a failure.
 
 ## What's checked as it runs
 - All that's read from a store's files is checked against a CRC-32C, except the size before a log's
@@ -97,6 +145,9 @@ No proof follows data into a file and back, so that trip is only tested for each
 ## What's only tested
 - Queries give the same answers as a plain list of what was written, across seals and merges. That
   includes late and repeated samples at the edges of full chunks.
+- Summaries give the same answers as working them out from that list, open as many blocks and chunks
+  as the same query, and print nothing if they meet damage. Their time and memory were only measured
+  by hand.
 - A query reads only the files whose span could match, and of a block, only the entries of the
   series that it selects and the chunks whose labels and span could match. The tests watch the disk.
   In the log it reads every header, and all the chunks of each write whose span could match, since
@@ -118,6 +169,7 @@ No proof follows data into a file and back, so that trip is only tested for each
 | samples, chunks | Samples and spans, and the bit format |
 | labels, batch, conditions | Series' names, lines of input, and what a query asks for |
 | frames, log, index, block, manifest | The files, each described at the top of its module |
-| scanning | The one reader that queries, seals and merges share |
+| scanning | The one reader that queries, summaries, seals and merges share |
+| buckets, figures, summaries | A summary's buckets of time, its arithmetic, and its groups |
 | schedule, store | When to seal and merge, and the order of changes that survives a crash |
 | main | The command |
