@@ -69,7 +69,7 @@ That prints the labels, the time and the figure of each group and bucket that ha
 | `count`, `sum`, `min`, `max` | That of all the group's samples in the bucket |
 | `mean` | Their sum over their count, rounded to the nearest, with halves away from zero |
 | `last` | The sum of each series' latest value in the bucket |
-| `increase` | The sum of each sample's rise from the one before it in its series, however far back |
+| `increase` | The sum of each sample's rise from the one before in its series, however far back |
 
 For `increase`, a lower value means that the counter restarted, so it adds that value. A series'
 first sample in the range adds 0, so the rise into it from before `--from` isn't counted.
@@ -79,7 +79,8 @@ even if that's before `--from`. Without it there's one bucket, whose time is `--
 
 `--by region,metric` joins the series that agree on those labels, and without it each series is its
 own group. A missing label counts as empty. A group that's left with no labels is printed first, as
-`*`, and `--by ''` puts every series in it. `write` accepts any other line whose figure fits 64 bits.
+`*`, and `--by ''` puts every series in it. `write` accepts any other line whose figure is within
+64 bits.
 
 Hourly increases by region for those 20 million samples took 1 s and 13 MB. The figures are held in
 memory until every sample has been read, at about 70 bytes a line and 400 more for each group.
