@@ -1,7 +1,10 @@
 # Notes
 
 ## Open questions about the spec
-None.
+- What should `write` do with a time in `us` or `ns` that isn't a whole millisecond? For now it's a
+  bad line, because of rules 1 and 4: a rounded time wouldn't come back exactly, and of two moments
+  in one millisecond, one would silently replace the other. So an agent that really stamps finer
+  times still has to round them itself. Rounding in `write` would need an exception to those rules.
 
 ## Rules that must always hold
 1. Every sample that was accepted comes back exactly, however large the jump from the one before.
@@ -20,6 +23,9 @@ None.
     other sample counts, however the store is sealed or merged.
 12. Every figure printed is exact, apart from the mean's one rounding. None is wrapped, capped, or
     made from only some of its samples.
+13. A moment is the same time in whichever unit it's sent, so a later write of that series and
+    moment replaces the earlier value.
+14. A write with `--unit ms` does just what one with no unit does.
 
 ## Other rules
 - A series has at least one label. A name is ASCII letters, digits and `_`, doesn't start with a
@@ -28,6 +34,9 @@ None.
   byte. One with a space, a comma, a quote or a backslash goes in quotes, with `\"` and `\\` inside.
 - Blank lines are skipped. A last line with no newline is a bad line, even if it's only spaces, and
   the missing newline is reported whatever else is wrong with it. An earlier bad line comes first.
+- A time has to fit in 64 bits once it's in milliseconds, or its line is bad. The number that's sent
+  needn't, so nanoseconds work after the year 2262 too.
+- An unknown `--unit`, such as `m` or `S`, exits with 2 before any input is read or store is made.
 - Samples may come late or twice, at any time and in any order. A series has one value at each time,
   and the one that was written last wins.
 - A condition's value is taken as it is, with no quotes. In a pattern, `\` makes the next character
