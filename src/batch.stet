@@ -2,12 +2,12 @@
 import ./chunks { Chunk }
 import ./labels { Labels }
 import ./samples { Sample }
+import ./times
 
 pub table Mistake | message: Str {
   no_newline      | "the newline is missing, so the input may have been cut off"
   not_utf8        | "the line isn't UTF-8"
   too_few_parts   | "expected labels, a time and a value"
-  bad_time        | "the time isn't a whole number that fits in 64 bits"
   bad_value       | "the value isn't a whole number that fits in 64 bits"
 }
 
@@ -15,12 +15,13 @@ pub table Mistake | message: Str {
 pub data Series { labels: Labels, chunks: List<Chunk> }
 
 pub type Batch {
+  unit: times.Unit,  // What the time on every line counts.
   written: Map<Labels, List<Sample>> = Map(),
   // Where each spelling's series is in `written`, so that a spelling is only parsed once.
   positions: Map<Text, Int> = Map(),
 }
 
-pub fn Batch.new() -> Batch { Batch {} }
+pub fn Batch.new(unit: times.Unit = :ms) -> Batch { Batch { unit } }
 
 // `bytes` includes the line's ending, which is all that shows that its value has every digit.
 pub fn Batch.add_line(edit self, bytes: [u8]) {
@@ -34,7 +35,7 @@ pub fn Batch.add_line(edit self, bytes: [u8]) {
   (before_value, some(value_text)) = line.trim().cut_last(' ') else fail Mistake.too_few_parts
   (before_time, some(time_text)) =
     before_value.trim_end().cut_last(' ') else fail Mistake.too_few_parts
-  time = time_text.to_int() else fail Mistake.bad_time
+  time = times.parse(time_text, @unit)
   value = value_text.to_int() else fail Mistake.bad_value
 
   // Only spaces are trimmed, so that a tab at the end of a value is refused and not dropped.

@@ -25,7 +25,7 @@ test "a long series is cut into full chunks" {
 test "a number is accepted only if it can be kept exactly" {
   expect packed(["a=1 -9223372036854775808 9223372036854775807"])[0].chunks[0].unpack()
     == [Sample { time: Int.min_value(), value: Int.max_value() }]
-  expect packed(["a=1 9223372036854775808 1"]) fails Mistake.bad_time
+  expect packed(["a=1 9223372036854775808 1"]) fails times.Mistake.bad_ms
   expect packed(["a=1 1 -9223372036854775809"]) fails Mistake.bad_value
   expect packed(["a=1 1 1.5"]) fails Mistake.bad_value
 }

@@ -20,6 +20,7 @@ import ./manifest
 import ./samples { Span }
 import ./store
 import ./summaries { Groups }
+import ./times
 
 // A log or a block is only ever removed by a commit or a discard, whose claims say when.
 claim never uses io.remove except [store.remove_file, file_changes.remove_temps]
@@ -98,6 +99,7 @@ fn read_batch() -> List<Series> {
       message = match e {
         batch.Mistake(mistake) => mistake.message
         labels.Mistake(mistake) => mistake.message
+        times.Mistake(mistake) => mistake.message
       }
 
       fail BadLine { number, message }
