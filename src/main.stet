@@ -41,7 +41,7 @@ claim never uses files except [
 // Stores whole-number measurements in series that are named by labels.
 type Command =
   // store the lines of standard input, such as: host=a,region=eu 1700000000000 42
-  | write(store: cli.File)
+  | write(store: cli.File, WriteOptions)
   // print the samples that meet each condition: name=value, name!=value, name~glob or name!~glob
   | query(store: cli.File, conditions: List<Text>, QueryOptions)
   // print the count, sum, min, max, mean, last or increase of the samples that query would print
@@ -55,6 +55,10 @@ type Command =
   // give up on a block or the log that's damaged or missing, and lose its samples
   | discard(store: cli.File, name: Text)
 
+data WriteOptions {
+  unit: times.Unit = :ms,  // what each line's time counts since 1970
+}
+
 data QueryOptions {
   from: Int?,   // the first time to include, in milliseconds since 1970
   to: Int?,     // the last time to include
@@ -67,6 +71,7 @@ data SummaryOptions {
 }
 
 Command is cli.Cli
+WriteOptions is cli.Cli { unit as "--unit UNIT" }
 QueryOptions is cli.Cli { from as "--from TIME", to as "--to TIME" }
 SummaryOptions is cli.Cli { step as "--step MS", by as "--by NAMES" }
 
@@ -92,8 +97,8 @@ fn each_input_line<E>(visit: fn(Int, [u8]) fails E) {
   }
 }
 
-fn read_batch() -> List<Series> {
-  var lines = Batch.new()
+fn read_batch(unit: times.Unit) -> List<Series> {
+  var lines = Batch.new(unit)
   each_input_line((number, line) => {
     lines.add_line(line) catch e {
       message = match e {
@@ -109,12 +114,12 @@ fn read_batch() -> List<Series> {
   lines.pack()
 }
 
-fn write(folder: Path) {
+fn write(folder: Path, unit: times.Unit) {
   // The store isn't touched unless every line was accepted.
   claim before store.open_or_create(_) { Batch.add_line never failed }
 
   // The input is read first, so that a slow sender doesn't keep other writers waiting.
-  written = read_batch()
+  written = read_batch(unit)
   var writer = store.open_or_create(folder)
   writer.write(written)
   writer.catch_up() catch e {
@@ -221,7 +226,7 @@ fn discard(folder: Path, name: Str) {
 
 fn run(command: Command) {
   match command {
-    :write(folder) => write(folder.path())
+    :write(folder, options) => write(folder.path(), options.unit)
     :query(folder, conditions, options) => print_samples(folder.path(), conditions, options)
     :summarize(folder, kind, conditions, options, shape) => {
       print_summary(folder.path(), kind, conditions, options, shape)

@@ -240,6 +240,84 @@ test "a file that the store hasn't numbered yet is reported, and isn't removed" 
   })
 }
 
+// ## Units of time
+
+fn write_in(unit: Str, lines: Str) { expect output("write db --unit {unit}", lines) == "" }
+
+test "each write has its own unit, and other commands keep to milliseconds" with scenarios {
+  with_tool(() => {
+    write_in(
+      "s",
+      "host=a,m=load 1700000000 42\nhost=a,m=load 1700000015 45\n"
+        + "host=a,m=load -2 1\nhost=a,m=load 0 2\n",
+    )
+    write_in("ns", "m=load,host=a 1700000015000000000 46\nm=load,host=a 1700000015001000000 47\n")
+    write_in("us", "host=a,m=load -2000000 7\nhost=b,m=load 1700000000250000 -1000\n")
+    write_lines("host=b,m=load 1700000000 9\n")
+    expect run_command("write db --unit s", input: "host=c,m=load 1 1\nhost=c,m=load 1.5 2\n")
+      == refusal(1, "line 2: the time isn't a whole number. Nothing was stored")
+    expect run_command("write db --unit m", input: "host=c,m=load 1 1\n").exit_code == 2
+    expect output("query db").lines() == [
+      "host=a,m=load -2000 7",
+      "host=a,m=load 0 2",
+      "host=a,m=load 1700000000000 42",
+      "host=a,m=load 1700000015000 46",
+      "host=a,m=load 1700000015001 47",
+      "host=b,m=load 1700000000 9",
+      "host=b,m=load 1700000000250 -1000",
+    ]
+    expect output("summarize db sum --by m --from 1700000000000 --step 1000")
+      == "m=load 1700000000000 -958\nm=load 1700000015000 93\n"
+    expect status() == [
+      "2.block from=-2000 to=1700000015000 series=1 chunks=1 samples=4",
+      "4.block from=-2000 to=1700000015001 series=2 chunks=2 samples=4",
+      "5.log from=1700000000 to=1700000000",
+    ]
+  })
+}
+
+test "a time that can't be kept exactly refuses the whole write" with scenarios {
+  with_tool(() => {
+    write_in("ms", "a=1 1 1\n")
+    for (option, time, complaint) in [
+      ("--unit us", "1001", "isn't a whole number of milliseconds, so it can't be kept exactly"),
+      ("--unit s", "9223372036854776", "doesn't fit in 64 bits once it's in milliseconds"),
+      ("--unit ms", "9223372036854775808", "isn't a whole number that fits in 64 bits"),
+      ("", "9223372036854775808", "isn't a whole number that fits in 64 bits"),
+    ] {
+      expect run_command("write db {option}", input: "a=1 0 2\na=1 {time} 3\n")
+        == refusal(1, "line 2: the time {complaint}. Nothing was stored")
+    }
+
+    expect output("query db") == "a=1 1 1\n"
+  })
+}
+
+test "an unknown unit is refused, and no store is made" with scenarios {
+  with_tool(() => {
+    for unit in ["m", "S", "MS", "sec", "µs", "0", "''", ""] {
+      result = run_command("write db --unit {unit}", input: "a=1 1 1\n")
+      expect result.exit_code == 2 and result.stdout == "" and result.stderr.contains("--unit")
+    }
+
+    expect all_files().is_empty()
+  })
+}
+
+test "only write takes a unit, and its help lists them" with scenarios {
+  with_tool(() => {
+    expect output("write --help").contains("one of s, ms, us, ns")
+    write_lines("a=1 1 1\n")
+    others = [
+      "query db", "summarize db sum", "seal db", "merge db", "status db", "discard db 1.log",
+    ]
+    for command in others {
+      result = run_command("{command} --unit s")
+      expect result.exit_code == 2 and result.stdout == "" and result.stderr.contains("--unit")
+    }
+  })
+}
+
 // ## A plain model
 
 // The rows are in the order that a query prints them. An empty cell is a label that's missing.

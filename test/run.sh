@@ -32,6 +32,14 @@ diff extremes out
 expect_exit 0 "$PROGRAM" summarize db increase --from 0 --by rack
 echo 'rack="row 4, left" 0 18446744073709551615' | diff - out
 
+# The same extremes in nanoseconds, which take more than 64 bits.
+sed 's/ [^ ]*$/000000&/' extremes | expect_exit 0 "$PROGRAM" write fine --unit ns
+expect_exit 0 "$PROGRAM" query fine
+diff extremes out
+expect_exit 1 "$PROGRAM" write unmade --unit s < extremes
+expect_exit 2 "$PROGRAM" write unmade --unit m < extremes
+test ! -e unmade
+
 # Output that can't be written is a failing disk.
 if [ -w /dev/full ]; then
   for command in query status; do
