@@ -365,7 +365,14 @@ fn Time.ms(self) -> Int {
 data Row { source: Source, time: Time, value: Int }
 
 type Rows = List<Row> where it.size <= 6
-type Step = write(Rows) | write_and_seal(Row) | merge | query(Filter, Time, Time)
+
+type Step =
+  | write(Rows)
+  | write_in(times.Unit, Rows)
+  | write_and_seal(Row)
+  | merge
+  | query(Filter, Time, Time)
+
 type Steps = List<Step> where it.size <= 24
 
 data Line { source: Source, time: Int, value: Int }
@@ -389,6 +396,25 @@ fn write_to_both(edit history: List<Line>, lines: [Line]) {
   history.extend(lines)
 }
 
+// A sender that counts in seconds can only name whole ones.
+fn write_to_both_in(edit history: List<Line>, unit: times.Unit, rows: [Row]) {
+  var input = ""
+  for row in rows {
+    ms = row.time.ms()
+    (stamp, time) = match unit {
+      :s => ("{ms / 1000}", ms / 1000 * 1000)
+      :ms => ("{ms}", ms)
+      :us => ("{ms}000", ms)
+      :ns => ("{ms}000000", ms)
+    }
+
+    input.add("{row.source.spelling} {stamp} {row.value}\n")
+    history.push(Line { ..row.line(), time })
+  }
+
+  write_in(unit.name, input)
+}
+
 // `a` and `b` are the ends of the query's span, in either order.
 fn check_query(history: [Line], filter: Filter, a: Int, b: Int) {
   (from, to) = (min(a, b), max(a, b))
@@ -408,6 +434,7 @@ test "every query agrees with a plain list of what was written" (steps: Steps) w
     for step in steps {
       match step {
         :write(rows) => write_to_both(edit history, rows.map(row => row.line()))
+        :write_in(unit, rows) => write_to_both_in(edit history, unit, rows)
         :write_and_seal(row) => {
           write_to_both(edit history, [row.line()])
           expect output("seal db") == ""
