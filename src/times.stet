@@ -16,7 +16,34 @@ pub table Mistake | message: Str {
   too_fine        | "the time isn't a whole number of milliseconds, so it can't be kept exactly"
 }
 
+// This doesn't use the table of units, so that a slip there can't hide.
+spec fn is_same_moment(count: Int, unit: Unit, ms: Int) -> Bool {
+  match unit {
+    :s => count * 1000 == ms
+    :ms => count == ms
+    :us => count == ms * 1000
+    :ns => count == ms * 1000 * 1000
+  }
+}
+
 pub fn parse(text: Str, unit: Unit) -> Int {
+  // Any time that the store can keep is read as that time, in whichever unit it's sent.
+  claim every time in Int.min_value()..=Int.max_value() {
+    if parsed_int(text) is some(sent) and is_same_moment(sent, unit, time) {
+      succeeds and result == time
+    }
+  }
+
+  // No time is rounded, wrapped or capped, so no sample lands on another moment.
+  claim if parsed_int(text) is some(sent) and i128.min_value() <= sent <= i128.max_value() {
+    if succeeds { is_same_moment(sent, unit, result) }
+  }
+
+  // The same for any text. It's only tested, since `i128.parse` doesn't claim what it refuses.
+  tested claim if succeeds {
+    parsed_int(text) is some(sent) and is_same_moment(sent, unit, result)
+  }
+
   // Milliseconds have their own message, and don't pay for the wider arithmetic.
   if unit is :ms { return text.to_int() else fail Mistake.bad_ms }
 
