@@ -28,6 +28,15 @@ A condition is `name=value`, `name!=value`, `name~pattern` or `name!~pattern`, a
 meet them all. A pattern has `*` for any text and `?` for one character. `--from` and `--to` are
 both included, and `--stats` says how many blocks and chunks were opened.
 
+If a collector doesn't count in milliseconds, give `write` its unit, which is `s`, `ms`, `us` or
+`ns`. That holds for the one write, and every other command still prints and takes milliseconds.
+
+    echo 'metric=load,host=web-2 1700000000 42' | ./metrics write db --unit s
+    ./metrics query db host=web-2    # prints host=web-2,metric=load 1700000000000 42
+
+A time is never rounded, so it has to come to a whole number of milliseconds that fits in 64 bits.
+With `--unit us`, `1700000000250000` is stored, but `1700000000250001` is a bad line.
+
 Writes seal and merge when that's due, so the other commands are optional:
 
     ./metrics seal db      # seals the log now
@@ -106,6 +115,9 @@ No proof follows data into a file and back, so that trip is only tested for each
   refused exactly when it repeats a name. Reading and printing labels as text is only tested.
 - A line that doesn't end in a newline is refused, and a write doesn't open the store once any line
   has been refused. Splitting the input into lines is only tested.
+- Any time that the store can keep is read as exactly that time, in whichever unit it's sent, and
+  any other number of up to 128 bits is refused. Refusing a longer one, or text that isn't a whole
+  number, is only tested. So is finding the time in a line, and applying `--unit` to each.
 - Spans cover what's in them. A chunk's is the shortest that covers its samples, and each time in a
   write is in the span of one of its series' chunks. The span of a log's record encloses its chunks'
   spans, and the log's encloses those and what it had before. A block's builder gives it a span that
@@ -169,6 +181,7 @@ No proof follows data into a file and back, so that trip is only tested for each
 |-|-|
 | samples, chunks | Samples and spans, and the bit format |
 | labels, batch, conditions | Series' names, lines of input, and what a query asks for |
+| times | The units that a line's time may be in |
 | frames, log, index, block, manifest | The files, each described at the top of its module |
 | scanning | The one reader that queries, summaries, seals and merges share |
 | buckets, figures, summaries | A summary's buckets of time, its arithmetic, and its groups |
