@@ -1,0 +1,80 @@
+# Reviews
+
+## 2027-01-06, at f05576d
+Two bugs were found, and the first loses data. The program wasn't changed.
+
+### Bug 1: a running writer wrecks a store that's put in its folder's place
+Restore a backup while a merge of the old store is still running:
+
+    seq 1000000 | sed 's/.*/id=& 0 1/' | ./metrics write db; ./metrics seal db
+    cp -r db backup
+    seq 1000000 | sed 's/.*/id=& 5 1/' | ./metrics write db; ./metrics seal db
+    ./metrics merge db & sleep 0.5             # the merge takes a few seconds
+    mv db db.old; mv backup db
+    echo 'host=a 9 9' | ./metrics write db     # exits with 0
+    ./metrics query db | wc -l                 # 1000001
+    wait; ./metrics query db
+
+**Right answer:** the same 1,000,001 samples. The merge may finish in the old folder, or stop with
+3, but it has no business in the new one. A write that succeeded is never lost, and a merge never
+changes a query's answer (rules 4 and 5). README.md asks that nothing writes while a backup is
+copied, but of a restore only that it's whole.
+
+**What it did, in three runs of three:** the merge exited with 0 and said nothing. It had replaced
+the restored store's manifest and deleted its `2.block` and `3.log`, so `db` held only `manifest`.
+The backup's samples and the acknowledged write were gone from it, and the query exited with 3:
+`db/7.block: no such file or folder`.
+
+It was also seen in two other ways, both with exit code 0:
+- With no backup: after `mv db db.old` during a merge, a write made a new `db`, and was then lost.
+- With a plain `write` through a link `current`, which was pointed at another store during that
+  write's own seal. The other store lost its `4.block`, `5.log` and manifest, and with them all of
+  its samples. So nobody has to run `merge` for this to happen.
+
+### Bug 2 (small): writers refuse a store that's named as `db/.`
+    echo 'a=1 1 1' | ./metrics write db
+    echo 'a=1 2 2' | ./metrics write db/.
+
+**Right answer:** it's stored. That's the same folder, `query db/.` and `status db/.` read it, and
+`.` and `db/` work for writers. A script gets such a path from `"$root/$sub"` when `sub` is `.`.
+
+**What it did:** `write`, `seal` and `merge` exited with 3, the code for damage or a failing disk,
+and said `(an invalid path, such as one with a name that's empty, . or .., or contains a slash)`.
+Nothing was lost.
+
+### For the owner to decide
+Each was seen, could hurt a user, and is either written down as a gap or fairly open.
+1. **One damaged byte in the manifest shuts off every sample.** The blocks are sound, but nothing
+   rebuilds the manifest, and `discard` won't take it. Only a backup helps. Should there be a way?
+2. **A write succeeds into a log whose earlier samples are damaged.** It exits with 0, and the only
+   way on without a backup, `discard`, loses that write too. Should it warn, or start a new log?
+3. **A write removes a crash's leftover that's the only sound copy.** Kill a seal just before it
+   saves the manifest, and then empty the log. The next write deletes the sound block, and only
+   then reports the log. `discard` keeps such a leftover, but a collector's write will come first.
+4. **An old manifest can lose writes without a word.** One that's behind by some writes does, as
+   NOTES.md says. So does one from before the latest seal, if its log is put back with it and there
+   is no newer log: the newer block is ignored, then deleted. Copying a backup over a store does it.
+5. **A wrong unit is stored, and can't be taken out.** Milliseconds sent with `--unit s` land some
+   50,000 years ahead, just as seconds with no unit land in 1970. Should a write warn of such times?
+6. **A condition that's copied from a query's output matches nothing,** with exit code 0, if it has
+   quotes, as in `'rack="row 4"'`, or several labels, as in `a=1,b=2`.
+7. **Two late samples can make a query hold a whole series.** One write of a time near each end of
+   a series of 30 million samples took its query from 18 MB to 906 MB, and a merge needed as much.
+8. **Other files in the folder.** A user's `0.log` is deleted, and a `20270106.log` stops every
+   command. A block that's moved to another disk and linked back is refused as "access is denied".
+9. **An `increase` can be negative:** the values 5 and then -3 give -3.
+
+### Tried, with nothing else found
+- The 24 given cases, and about 28,000 random commands on 700 stores against an independent model.
+  They mixed all units, 64-bit extremes, late and repeated samples, odd labels and patterns, seals,
+  merges, and every kind of summary with `--step` and `--by`.
+- Bad lines and options, CRLF, a byte-order mark, closed and non-blocking streams, a signal during
+  input, a limit on file size and on open files, a query piped into a write of the same store, a
+  store inside another, and one reached through a link.
+- Four writers and two readers for a minute, with 535 kills. None of 8,380 acknowledged writes was
+  lost, and no query failed or saw part of a write.
+- A small store's files, cut and changed at each byte. All 1,402 were reported.
+- 3 million series, 30 million samples in one series, 300,000 labels on one series and a value of
+  200 MB. No command took over 13 s.
+
+Not tried: a real power cut, and swapping same-shaped files of the first format.
