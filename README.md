@@ -108,51 +108,59 @@ is never discarded, and nor is one that can't be read. Once the damaged files ar
 command works, and the next write catches up on merges.
 
 ## What's proved
-No proof follows data into a file and back, so that trip is only tested for each of these.
+Two gaps apply to every rule here:
+- The proofs are of single steps. That data gets from one step to the next, and into a file and
+  back, is only tested. So is reading labels, values, conditions and options, and printing lines.
+- The proofs assume that the store's folder stays where it is. **Don't move or replace it, or
+  repoint a link to it, while a command is changing it.** That can destroy the store that takes its
+  place ([REVIEWS.md](REVIEWS.md), bug 1).
 
-- A chunk unpacks to exactly the times and values that were packed, however large the jumps.
-- Two lists of labels name the same series exactly when they differ only in order, and a list is
-  refused exactly when it repeats a name. Reading and printing labels as text is only tested.
+Taking samples in:
 - A line that doesn't end in a newline is refused, and a write doesn't open the store once any line
-  has been refused. Splitting the input into lines is only tested.
-- Any time that the store can keep is read as exactly that time, in whichever unit it's sent, and
-  any other number of up to 128 bits is refused. Refusing a longer one, or text that isn't a whole
-  number, is only tested. So is finding the time in a line, and applying `--unit` to each.
-- Spans cover what's in them. A chunk's is the shortest that covers its samples, and each time in a
-  write is in the span of one of its series' chunks. The span of a log's record encloses its chunks'
-  spans, and the log's encloses those and what it had before. A block's builder gives it a span that
-  covers every sample that was added.
-- The test that decides whether a block, a record or a chunk is skipped says that two spans overlap
-  exactly when they share a time. That queries use it in the right places is only tested.
-- A block's label index selects exactly the series that testing each one would, as the log does,
-  for any conditions. Both use one test of a value, so what each operator and pattern accepts is
-  only tested. So is finding the selected series' entries in the block.
-- When a series' chunks are grouped for reading, each is in exactly one group, each group ends
-  before the next begins, and a group keeps its chunks in the order given. Putting a group's samples
-  in order keeps every time once, with the value that came last. Gathering the chunks from the
-  blocks and the log in the order written, and reading each group in turn, is only tested.
-- A write syncs the log before it saves the manifest that counts its samples, and succeeds only if
-  that save did. A seal or a merge saves its block before it saves the manifest. Which blocks that
-  manifest lists, and that a save survives a power cut, is only tested.
-- Apart from unfinished saves, a write, a seal or a merge removes a file only just after a manifest
-  has been saved that doesn't list it, and only if it's named like a log or a block. Which names
-  look like those is only tested. So is refusing an old manifest, and cutting only an unfinished
-  write off the log.
-- `discard` changes nothing unless reading the named file has just found it damaged or missing. It
-  then saves a manifest that lists every other file as before, and only after that removes the named
-  one, and no other. That reading finds all damage, and none in a sound file, is only tested.
+  has been refused. Splitting the input into lines, and a line into its parts, is only tested.
+- A time that the store can keep is read exactly, in any unit. Any other number of up to 128 bits
+  is refused. Refusing a longer one, or text that isn't a whole number, is only tested.
+- Two lists of labels name the same series exactly when they differ only in order. A list that
+  repeats a name names none.
+- A chunk unpacks to exactly the times and values that were packed, however large the jumps. That
+  every sample is packed, and under its own series, is only tested.
+
+Finding them again:
+- Each chunk, each write in the log, the log itself and each block is given a time span that covers
+  its samples. A chunk's is as short as it can be.
+- Two spans count as overlapping exactly when they share a time. That a query skips just what
+  doesn't overlap its range, and prints just the times within it, is only tested.
+- A block's label index selects the same series as testing each one would, for any conditions. What
+  each operator and pattern accepts is only tested, and so is fetching the selected series.
+- A series' chunks are read in groups that don't overlap in time, and no chunk is left out or put
+  in twice. Within a group, each time is kept once, with the value that came last. That chunks come
+  in the order they were written, so that the newest value wins, is only tested.
 - A query or a summary changes no file, and doesn't take the writers' lock.
-- Each sample that a summary is given counts once, in its own group and bucket, and no two buckets
-  get the same time. A group has one figure for each bucket with a sample, in order of time. Each is
-  exact, apart from the mean's rounding, wherever the series were cut into chunks. That a summary is
-  given just the query's samples, in the query's order, is only tested. So is reading its options,
-  putting the groups in order and printing their lines.
+
+Summaries:
+- Each sample that a summary is given counts once, in its own group and bucket. That it's given
+  just the query's samples, in the query's order, is only tested.
+- A group has one figure for each bucket with a sample, in order of time, and no two buckets get the
+  same time. Each figure is exact, apart from the mean's rounding, however the samples were chunked.
 - A summary doesn't start printing until reading has finished without a failure.
+
+Changing files (the manifest is the file that lists a store's blocks and its log):
+- The manifest is saved only after a write has synced the log, or a seal or a merge has saved its
+  block. A write succeeds only if the manifest was saved.
+- A write, a seal or a merge removes only unfinished saves, and files named like a log or a block
+  that the manifest it has just saved doesn't list.
+- Those two rules don't prove that no sample is lost. It's only tested that the new manifest lists
+  the right files, that a new block overwrites no other, that only an unfinished write is cut off
+  the log, and that a save survives a power cut. So is which names look like a log or a block.
+- `discard` changes nothing unless it has just found the named file damaged or missing. It saves a
+  manifest that lists every other file as before, and then removes that file alone. Telling a
+  damaged file from a sound one is only tested.
 
 ## What's checked as it runs
 - All that's read from a store's files is checked against a CRC-32C, except the size before a log's
   header, which fails that header's check if it's wrong. The manifest keeps checksums that lead to
-  every other part, so a sound part from another place or another file is refused too.
+  every other part, so a sound part from another place or another file is refused too. Files in the
+  store's first format lack those checksums.
 - A block's chunk is unpacked only if its span overlaps the query's.
 
 ## What's only tested
