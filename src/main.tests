@@ -182,7 +182,7 @@ test "a wrong command line is refused" with scenarios {
 }
 
 test "a file isn't a store, for any command, and nor is a path through one" with scenarios {
-  path = each("db", "db/", "db/below")
+  path = each("db", "db/", "db/.", "db/below")
   command = each(
     ["write", "query", "seal", "merge", "status"].map(verb => "{verb} {path}")
       + ["discard {path} 1.log", "summarize {path} count"]
@@ -237,6 +237,31 @@ test "a file that the store hasn't numbered yet is reported, and isn't removed" 
     expect run_command("write db", input: "a=1 2 2\n")
       == refusal(3, "the manifest doesn't account for {name}, so it may be an old one")
     expect read_file("db/{name}") == "precious"
+  })
+}
+
+test "a store that's named with a dot is the same store, for every command" with scenarios {
+  with_tool(() => {
+    first = "id=1 10 1\nid=2 10 2\nid=3 10 3\nid=12 10 12\nid=21 10 21\nhost=a 10 -1\n"
+    expect output("write db/.", first) == "" and output("seal db/.") == ""
+    expect output("write ./db/./.", "id=3 10 30\nid=3 20 31\nid=4 20 4\nid=30 5 300\n") == ""
+    expect output("seal db") == "" and output("merge db/.") == ""
+    expect output("query db id!=1 id!=2 id!=4 id!=2 id!=99 'id!~2?'")
+      == "host=a 10 -1\nid=12 10 12\nid=3 10 30\nid=3 20 31\nid=30 5 300\n"
+    expect output("summarize db/. sum id!= 'id~*' id!=1 id!=12 'id!~*0' --by ''") == "* 0 88\n"
+
+    write_file("db/7.block", "not a block\n")
+    expect output("discard db/. 7.block") == "discarded 7.block from=5 to=20\n"
+  })
+}
+
+test "a store that a write has made survives a power cut, however it's named" with scenarios {
+  path = each("db", "db/", "db/.", "db/./", "db//.", "./db/./.", "new/db/.", "new/./db/.")
+  with_tool(() => {
+    expect run_command("seal {path}") == refusal(2, "there's no store in that folder")
+    expect output("write {path}", "a=1 1 1\n") == ""
+    main_host().power_loss()
+    expect output("query {path}") == "a=1 1 1\n"
   })
 }
 
