@@ -29,7 +29,8 @@ claim never uses store.remove_file except [store.Writer.commit, store.discard]
 // These are the only ways that the program changes a file.
 claim never uses files except [
   files.read,
-  io.lock,
+  io.Folder.open_to_edit,
+  io.Folder.lock,
   io.make_folders,
   file_changes.remove_temps,
   log.append,
@@ -142,7 +143,7 @@ fn parse_by(text: Text?) -> List<Text>? {
 fn print_samples(folder: Path, condition_texts: [Text], options: QueryOptions) {
   // A query changes no file, and doesn't wait for a writer's lock.
   claim never uses files except [files.read]
-  claim io.lock never called
+  claim io.Folder.lock never called
 
   query = parse_query(condition_texts, options)
   var line = "", opened = store.Opened {}
@@ -169,7 +170,7 @@ fn print_summary(
 ) {
   // Like a query, it changes no file, and doesn't wait for a writer's lock.
   claim never uses files except [files.read]
-  claim io.lock never called
+  claim io.Folder.lock never called
 
   // No figure is printed until every sample has been read.
   claim before io.with_stdout(_) { store.Snapshot.scan returned _ }

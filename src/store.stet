@@ -25,7 +25,9 @@ pub fn read_manifest(folder: Path) -> Manifest {
 pub type Writer { folder: Path, lock: io.Lock, manifest: Manifest }
 
 fn wait_for_turn(folder: Path) -> io.Lock {
-  io.lock("{folder}/") catch io.Error { reason: :missing, .. } { fail NotAStore.no_manifest }
+  io.Folder.open_to_edit(folder).lock() catch io.Error { reason: :missing, .. } {
+    fail NotAStore.no_manifest
+  }
 }
 
 pub fn open(folder: Path) -> Writer {
@@ -36,7 +38,7 @@ pub fn open(folder: Path) -> Writer {
 // Makes an empty store if there's none in the folder.
 pub fn open_or_create(folder: Path) -> Writer {
   io.make_folders(folder)
-  lock = io.lock("{folder}/")
+  lock = wait_for_turn(folder)
   if manifest.load(folder) is some(found) {
     return resume(Writer { folder, lock, manifest: found })
   }
@@ -157,7 +159,7 @@ pub fn discard(folder: Path, name: Str) -> Span {
   }
 
   claim before remove_file(_, removed, _) { removed == name and Manifest.save returned _ }
-  claim never uses files except [files.read, io.lock, Manifest.save, remove_file]
+  claim never uses files except [files.read, wait_for_turn, Manifest.save, remove_file]
 
   _lock = wait_for_turn(folder)
   listed = read_manifest(folder)
