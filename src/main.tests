@@ -3,6 +3,7 @@ import server/scenarios {
   CommandResult, check_all_or_nothing, check_concurrent, main_host, read_file, read_file_bytes,
   remove_file, run_command, write_file,
 }
+import sim
 import ./chunks
 
 fn with_tool(scene: fn()) { scenarios.run(main, autostart: false, scene) }
@@ -858,6 +859,52 @@ test "a damaged block isn't merged away, and doesn't stop samples being stored" 
 
     expect output("query db --from 1") == "host=a 1 3\nhost=a 7200000 1\npod=p1 1 1\npod=p2 2 1\n"
     expect read_file("db/2.block") == "damaged"
+  })
+}
+
+// ## Folders that move
+
+fn move(from: Path, to: Path) {
+  main_host().run_function(() => io.rename(from, to) catch e { panic("{e}") })
+}
+
+// Calls `meanwhile` just before the command's file operation of this number, if it gets that far.
+fn run_interrupted(
+  command: Str,
+  input: Str,
+  operation: Int,
+  meanwhile: concurrent fn(),
+) -> CommandResult? {
+  (result, interruption) = sim.pause_at_file_operation(
+    operation,
+    1m,
+    () => run_command(command, input: input),
+    _ => meanwhile(),
+  )
+
+  if interruption is none { none } else { result }
+}
+
+test "a backup that's restored during a merge keeps its samples" with scenarios {
+  set_time_limit(120s)
+  operation = each(1..=100)
+  with_tool(() => {
+    for (folder, time) in [("backup", 0), ("db", 0), ("db", 5)] {
+      expect output("write {folder}", "id=1 {time} 1\n") == "" and output("seal {folder}") == ""
+    }
+
+    result = run_interrupted("merge db", "", operation, () => {
+      move("db", "db.old")
+      move("backup", "db")
+      write_lines("host=a 9 9\n")
+    })
+
+    if operation == 100 { expect result is none }  // So no operation was left out.
+    if result is none { return }
+
+    expect output("query db") == "host=a 9 9\nid=1 0 1\n"
+    expect output("query db.old") == "id=1 0 1\nid=1 5 1\n"
+    expect result == CommandResult {}
   })
 }
 
