@@ -39,6 +39,21 @@ claim never uses files except [
   store.remove_file,
 ]
 
+// A path may come to lead to another store, so a file is only changed through a folder that's open.
+claim never uses files except [
+  files.read,
+  io.make_folders,
+  io.Folder.open_to_edit,
+  io.Folder.lock,
+  io.Folder.save,
+  io.Folder.save_with,
+  io.Folder.remove,
+  io.Folder.open_appender,
+  io.Appender.cut_to,
+  io.Appender.add,
+  io.Appender.sync,
+]
+
 // Stores whole-number measurements in series that are named by labels.
 type Command =
   // store the lines of standard input, such as: host=a,region=eu 1700000000000 42

@@ -1,8 +1,9 @@
 // These tests run the real main on a simulated machine.
 import server/scenarios {
   CommandResult, check_all_or_nothing, check_concurrent, main_host, read_file, read_file_bytes,
-  remove_file, run_command, write_file,
+  remove_file, run_command, start_command, write_file,
 }
+import file_details
 import sim
 import ./chunks
 
@@ -905,6 +906,128 @@ test "a backup that's restored during a merge keeps its samples" with scenarios 
     expect output("query db") == "host=a 9 9\nid=1 0 1\n"
     expect output("query db.old") == "id=1 0 1\nid=1 5 1\n"
     expect result == CommandResult {}
+  })
+}
+
+fn files_in(folder: Str) -> Map<Text, List<u8>> {
+  var found = Map<Text, List<u8>>()
+  for path, contents in all_files() {
+    if path.strip_prefix("{folder}/") is some(name) { found[name] = contents }
+  }
+
+  found
+}
+
+fn put_files(folder: Str, files: Map<Text, List<u8>>) {
+  for name, _ in files_in(folder) { remove_file("{folder}/{name}") }
+  for name, contents in files { write_file("{folder}/{name}", contents) }
+}
+
+fn point_link(link: Path, target: Path) {
+  main_host().run_function(() => {
+    io.remove(link) catch e { panic("{e}") }
+    file_details.make_symlink(target, link) catch e { panic("{e}") }
+  })
+}
+
+// Keeps writers out of the folder until the lock is dropped.
+fn hold_turn(folder: Path) -> io.Lock {
+  main_host().run_function(() => io.Folder.open_to_edit(folder).lock() catch e { panic("{e}") })
+}
+
+// What a command did to the store in `db`, when nothing disturbed it.
+data Effect { before: Map<Text, List<u8>>, result: CommandResult, after: Map<Text, List<u8>> }
+
+// Fills `db` with a store that has leftovers to clear away, and tries the command on it.
+fn try_undisturbed(command: Str, input: Str, first_lines: Str) -> Effect {
+  put_files("db", Map())
+  write_lines(first_lines)
+  fill_store()
+  for name in ["1.log", ".8.block.03cf9bd7859cad96.saving~"] { write_file("db/{name}", "left") }
+  if command.starts_with("discard") { write_file("db/2.block", "junk") }
+
+  before = files_in("db")
+  Effect { before, result: run_command(command, input: input), after: files_in("db") }
+}
+
+// How `db` comes to lead to one folder, and then to another.
+type Switch = moved | repointed
+
+fn Switch.lead_to(self, folder: Path) {
+  if self is :moved { move(folder, "db") } else { point_link("db", folder) }
+}
+
+fn Switch.leave(self, folder: Path) {
+  if self is :moved { move("db", folder) }
+}
+
+test "whenever another store takes its place, a command changes just one, in its turn there"
+    with scenarios {
+  set_time_limit(120s)
+  (command, input) = each(
+    (Action.write.arguments, Action.write.input),
+    (Action.write_and_upkeep.arguments, Action.write_and_upkeep.input),
+    ("seal db", ""),
+    ("merge db", ""),
+    ("discard db 2.block", ""),
+  )
+  switch = each(Switch.all)
+  with_tool(() => {
+    a = try_undisturbed(command, input, "zone=a 0 0\n")
+    b = try_undisturbed(command, input, "zone=b 0 0\n")
+    expect a.result.exit_code == 0 and a.result == b.result
+    move("db", "a")
+
+    var operation = 1
+    loop {
+      put_files("a", a.before)
+      put_files("b", b.before)
+      turn_in_b = hold_turn("b")
+      switch.lead_to("a")
+      (process, interruption) = sim.pause_at_file_operation(
+        operation,
+        1m,
+        () => {
+          started = start_command(command, piped_input: input.bytes)
+          _ = started.wait_for_exit(3s)
+          started
+        },
+        _ => {
+          switch.leave("a")
+          switch.lead_to("b")
+        },
+      )
+
+      if interruption is none { return }
+
+      // One that's still running hadn't chosen its store, and is waiting for its turn in `b`.
+      has_chosen_a = process.exit_code() is not none
+      expect files_in(if switch is :moved { "db" } else { "b" }) == b.before
+      _ = take turn_in_b
+      expect process.wait_for_exit(1m) == 0 and process.stdout() == a.result.stdout
+      switch.leave("b")
+      expect (files_in("a"), files_in("b"))
+        == if has_chosen_a { (a.after, b.before) } else { (a.before, b.after) }
+      operation += 1
+    }
+  })
+}
+
+test "a writer that's waiting when its store is replaced doesn't jump the other's queue"
+    with scenarios {
+  with_tool(() => {
+    for folder in ["db", "other"] { expect output("write {folder}", "a=1 1 1\n") == "" }
+    turn = hold_turn("db")
+    _turn_in_other = hold_turn("other")
+    process = start_command("write db", piped_input: "a=1 2 2\n".bytes)
+    expect process.wait_for_exit(1s) is none
+
+    move("db", "db.old")
+    move("other", "db")
+    _ = take turn
+    expect process.wait_for_exit(1m) == 0
+    expect output("query db") == "a=1 1 1\n"
+    expect output("query db.old") == "a=1 1 1\na=1 2 2\n"
   })
 }
 
