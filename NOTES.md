@@ -26,6 +26,8 @@
 13. A moment is the same time in whichever unit it's sent, so a later write of that series and
     moment replaces the earlier value.
 14. A write with `--unit ms` does just what one with no unit does.
+15. A command never changes a store where it doesn't have the writers' turn, however folders and
+    links are moved meanwhile.
 
 ## Other rules
 - A series has at least one label. A name is ASCII letters, digits and `_`, doesn't start with a
@@ -80,6 +82,9 @@
   missing, that goes for any unlisted one that wasn't discarded. So a manifest from before a seal or
   a merge is refused. Put back the right manifest and what it lists, or move that file away. One
   that's only behind by some writes isn't noticed, and those writes are lost.
-- In its folder, a store owns `manifest` and every `NUMBER.log` and `NUMBER.block` with no leading
-  zero, and removes those that it no longer needs. A folder that has such files but no manifest is
-  refused.
+- In its folder, a store owns `manifest`, every `NUMBER.log` and `NUMBER.block` with no leading
+  zero, and the hidden files of their unfinished saves. It removes those that it no longer needs,
+  and no others. A folder that has a log or a block but no manifest is refused.
+- A store's file may be a link to somewhere below its folder, and is read through it. Nothing is
+  changed through one, because of rule 15. So a write exits with 3 while the log is a link, until
+  it's sealed, and no command can change a store whose manifest is one.

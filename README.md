@@ -43,9 +43,12 @@ Writes seal and merge when that's due, so the other commands are optional:
     ./metrics merge db     # merges neighboring blocks now, as far as their sizes allow
     ./metrics status db    # lists the blocks and the log
 
-Commands may run at the same time. Writers take turns, and queries don't wait for them. The exit
-code is 1 for a bad line of input, 2 for a bad command line, a folder that isn't a store or a file
-that `discard` won't give up, and 3 for a damaged file, an old manifest or a failing disk.
+Commands may run at the same time. Writers take turns, and queries don't wait for them. A command
+stays with the folder that it opened, even while it waits for its turn. So if a store is moved away,
+or a link to it is repointed, the command finishes in that store and leaves the new one alone.
+
+The exit code is 1 for a bad line of input, 2 for a bad command line, a folder that isn't a store or
+a file that `discard` won't give up, and 3 for a damaged file, an old manifest or a failing disk.
 [NOTES.md](NOTES.md) has the finer rules.
 
 In one trial, 20 million samples in 10,000 series took 7 s to write, 46 MB on disk and 3 s to print.
@@ -108,12 +111,8 @@ is never discarded, and nor is one that can't be read. Once the damaged files ar
 command works, and the next write catches up on merges.
 
 ## What's proved
-Two gaps apply to every rule here:
-- The proofs are of single steps. That data gets from one step to the next, and into a file and
-  back, is only tested. So is reading labels, values, conditions and options, and printing lines.
-- The proofs assume that the store's folder stays where it is. **Don't move or replace it, or
-  repoint a link to it, while a command is changing it.** That can destroy the store that takes its
-  place ([REVIEWS.md](REVIEWS.md), bug 1).
+The proofs are of single steps. That data gets from one step to the next, and into a file and back,
+is only tested. So is reading labels, values, conditions and options, and printing lines.
 
 Taking samples in:
 - A line that doesn't end in a newline is refused, and a write doesn't open the store once any line
@@ -145,13 +144,16 @@ Summaries:
 - A summary doesn't start printing until reading has finished without a failure.
 
 Changing files (the manifest is the file that lists a store's blocks and its log):
+- No file is changed by its path, but only through an open folder whose lock the command has taken.
+  That a command reads from that same folder is only tested.
 - The manifest is saved only after a write has synced the log, or a seal or a merge has saved its
   block. A write succeeds only if the manifest was saved.
 - A write, a seal or a merge removes only unfinished saves, and files named like a log or a block
   that the manifest it has just saved doesn't list.
 - Those two rules don't prove that no sample is lost. It's only tested that the new manifest lists
   the right files, that a new block overwrites no other, that only an unfinished write is cut off
-  the log, and that a save survives a power cut. So is which names look like a log or a block.
+  the log, and that a save survives a power cut. So is which names look like a log, a block or an
+  unfinished save.
 - `discard` changes nothing unless it has just found the named file damaged or missing. It saves a
   manifest that lists every other file as before, and then removes that file alone. Telling a
   damaged file from a sound one is only tested.
@@ -176,6 +178,8 @@ Changing files (the manifest is the file that lists a store's blocks and its log
 - A kill, a power cut or a failing disk at any file operation leaves a command done whole or not at
   all. Two commands at once act as if one ran after the other. The next writer clears away what
   a killed command left.
+- If another store takes a command's path at any file operation, just one of the two is changed, and
+  only in the command's turn there. A query gives one store's samples.
 - Damage to any byte that a query reads is reported, and a seal or a merge never turns it into
   samples.
 - Damaged files can be discarded in any order, and queries then give exactly the others' samples.
@@ -190,6 +194,7 @@ Changing files (the manifest is the file that lists a store's blocks and its log
 | samples, chunks | Samples and spans, and the bit format |
 | labels, batch, conditions | Series' names, lines of input, and what a query asks for |
 | times | The units that a line's time may be in |
+| folders | A store's open folder, and the turn that's needed to change it |
 | frames, log, index, block, manifest | The files, each described at the top of its module |
 | scanning | The one reader that queries, summaries, seals and merges share |
 | buckets, figures, summaries | A summary's buckets of time, its arithmetic, and its groups |

@@ -10,6 +10,7 @@ import bytes { Bytes }
 import io
 import ./chunks
 import ./conditions { Condition, Query }
+import ./folders { Turn }
 import ./frames { Place }
 import ./index { Index, Postings }
 import ./labels { Labels }
@@ -47,11 +48,12 @@ type Builder {
 // Durably saves a block of the samples that `fill` adds. There has to be at least one, and they
 // have to come in order of labels and then of time.
 pub fn save<E>(
-  path: Path,
+  turn: Turn,
+  name: Str,
   fill: fn(fn(Labels, [Sample]) fails io.Error) fails E | io.Error,
 ) -> Summary {
   var builder = Builder {}, summary: Summary? = none
-  io.save_with(path, output => {
+  turn.save_with(name, output => {
     fill((labels, samples) => builder.add(labels, samples, output))
     summary = builder.finish(output)
   })

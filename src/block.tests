@@ -9,7 +9,7 @@ fn ramp(from: Int, to: Int) -> List<Sample> {
 
 // The first series comes in pieces that don't line up with its chunks.
 fn saved() -> Summary {
-  save("block", add => {
+  save(folders.wait_for_turn("."), "block", add => {
     add(labels.parse("host=a,region=eu"), ramp(0, 100))
     add(labels.parse("host=a,region=eu"), ramp(100, 500))
     add(labels.parse("host=b,region=us"), ramp(-5, 5))
@@ -54,7 +54,7 @@ test "only chunks whose labels and span could match are selected" {
 }
 
 test "two chunks that have changed places are reported" {
-  summary = save("block", add => {
+  summary = save(folders.wait_for_turn("."), "block", add => {
     add(labels.parse("host=a"), [Sample { time: 0, value: 1 }])
     add(labels.parse("host=b"), [Sample { time: 0, value: 2 }])
   })

@@ -13,6 +13,7 @@ import io
 import ./batch { Series }
 import ./chunks { Chunk }
 import ./conditions { Query }
+import ./folders { Turn }
 import ./frames { Place }
 import ./labels { Labels }
 import ./samples { Span }
@@ -35,7 +36,7 @@ data Run { series: Size, first: Int, last: Int, count: chunks.Count, bits: List<
 Run is Bytes { is_saved = true }
 
 // Adds a record and syncs it. It only counts once the caller has saved the extent that's returned.
-pub fn append(path: Path, extent: Extent?, written: [Series]) -> Extent? {
+pub fn append(turn: Turn, name: Str, extent: Extent?, written: [Series]) -> Extent? {
   claim after io.Appender.add(_, _) returned _ { io.Appender.sync called }
   claim if succeeds and result != extent { last io.Appender.sync returned _ }
 
@@ -48,7 +49,7 @@ pub fn append(path: Path, extent: Extent?, written: [Series]) -> Extent? {
   claim before bytes.encode<Header>(header) { encloses_all(header.span, written) }
 
   span = span_of(written) else return extent
-  var log = io.open_appender(path)
+  var log = turn.open_appender(name)
   var numbers = Map<Labels, Size>()
   var checksum = each_header(log.file, extent, (header, _) => {
     for series in header.new_series { numbers[series] = numbers.size }

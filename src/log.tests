@@ -6,7 +6,7 @@ with Fs, Disk, FileInfo, FileControl = FakeDisk.new()
 fn add(extent: Extent?, lines: [Str]) -> Extent {
   var written = batch.Batch.new()
   for line in lines { written.add_line("{line}\n") }
-  append("log", extent, written.pack()) else panic("the log is empty")
+  append(folders.wait_for_turn("."), "log", extent, written.pack()) else panic("the log is empty")
 }
 
 // Returns each selected chunk's series and first time.

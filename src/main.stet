@@ -4,7 +4,6 @@
 //   2    the command line is wrong, the folder isn't a store, or there's nothing to discard
 //   3    a file is damaged or out of place, or couldn't be read or written
 import cli
-import file_changes
 import io
 import streams
 import system
@@ -13,6 +12,7 @@ import ./block
 import ./buckets { Buckets }
 import ./conditions { Query }
 import ./figures { Kind, Measure }
+import ./folders
 import ./frames
 import ./labels
 import ./log
@@ -23,16 +23,15 @@ import ./summaries { Groups }
 import ./times
 
 // A log or a block is only ever removed by a commit or a discard, whose claims say when.
-claim never uses io.remove except [store.remove_file, file_changes.remove_temps]
+claim never uses io.Folder.remove except [store.remove_file, store.remove_unfinished_saves]
 claim never uses store.remove_file except [store.Writer.commit, store.discard]
 
 // These are the only ways that the program changes a file.
 claim never uses files except [
   files.read,
-  io.Folder.open_to_edit,
-  io.Folder.lock,
+  folders.wait_for_turn,
   io.make_folders,
-  file_changes.remove_temps,
+  store.remove_unfinished_saves,
   log.append,
   block.save,
   manifest.Manifest.save,
@@ -53,6 +52,9 @@ claim never uses files except [
   io.Appender.add,
   io.Appender.sync,
 ]
+
+// Only a Turn has a folder that's open to change, and it holds that folder's lock.
+claim never uses io.Folder.open_to_edit except [folders.wait_for_turn]
 
 // Stores whole-number measurements in series that are named by labels.
 type Command =
@@ -217,7 +219,7 @@ fn merge(folder: Path) {
 }
 
 fn print_status(folder: Path) {
-  listed = store.read_manifest(folder)
+  listed = store.list(folder)
   io.with_stdout(print => {
     for manifest.Block { number, summary, .. } in listed.blocks {
       file = file_status(manifest.block_name(number), summary.span, summary.file_size())

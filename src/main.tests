@@ -204,7 +204,11 @@ test "files that have no manifest aren't written over" with scenarios {
 }
 
 test "a writer removes only the logs and blocks that the manifest doesn't list" with scenarios {
-  others = ["notes.log", "1.log.bak", "2.blocks", "-3.block", "4", "manifest.old", "01.log"]
+  others = [
+    "notes.log", "1.log.bak", "2.blocks", "-3.block", "4", "manifest.old", "01.log",
+    ".manifest.old.saving~", ".notes.03cf9bd7859cad96.saving~",
+    ".4.block.03cf9bd7859cad96.saving~/inside",
+  ]
   leftovers = ["1.log", "4.block", "5.block"]  // They're from a seal, the next one and a merge.
   with_tool(() => {
     write_lines("a=1 1 0\n")
@@ -222,7 +226,7 @@ test "a writer removes only the logs and blocks that the manifest doesn't list" 
 
 test "every writer clears away what a killed save left" with scenarios {
   command = each("write db", "seal db", "merge db")
-  left = "db/.4.block.03cf9bd7859cad96.saving~"
+  left = "db/.{each("4.block", "manifest")}.03cf9bd7859cad96.saving~"
   with_tool(() => {
     write_lines("host=a 0 5\nhost=b 7200000 6\n")
     write_file(left, "left by a killed seal")
@@ -998,7 +1002,7 @@ test "whenever another store takes its place, a command changes just one, in its
         },
       )
 
-      if interruption is none { return }
+      if interruption is none { break }
 
       // One that's still running hadn't chosen its store, and is waiting for its turn in `b`.
       has_chosen_a = process.exit_code() is not none
@@ -1010,6 +1014,8 @@ test "whenever another store takes its place, a command changes just one, in its
         == if has_chosen_a { (a.after, b.before) } else { (a.before, b.after) }
       operation += 1
     }
+
+    expect operation > 10  // So the command was really interrupted.
   })
 }
 
@@ -1028,6 +1034,74 @@ test "a writer that's waiting when its store is replaced doesn't jump the other'
     expect process.wait_for_exit(1m) == 0
     expect output("query db") == "a=1 1 1\n"
     expect output("query db.old") == "a=1 1 1\na=1 2 2\n"
+  })
+}
+
+test "a query reads one store, whenever another takes its place" with scenarios {
+  operation = each(1..=40)
+  with_tool(() => {
+    for (folder, value) in [("db", 1), ("other", 2)] {
+      expect output("write {folder}", "a=1 0 {value}\na=1 7200000 {value}\n") == ""
+    }
+
+    answers = [output("query db"), output("query other")]
+    interrupted = run_interrupted("query db", "", operation, () => {
+      move("db", "db.old")
+      move("other", "db")
+    })
+
+    if operation == 40 { expect interrupted is none }  // So no operation was left out.
+    if interrupted is some(result) { expect result.exit_code == 0 and answers.has(result.stdout) }
+  })
+}
+
+// Moves one of the store's files to a subfolder, and leaves a link to it.
+fn link_back(name: Str) {
+  write_file("db/cold/{name}", all_files()["db/{name}"])
+  main_host().run_function(() => {
+    io.remove("db/{name}") catch e { panic("{e}") }
+    folder = io.Folder.open_to_edit("db") catch e { panic("{e}") }
+    file_details.make_symlink_below(folder, name, "cold/{name}") catch e { panic("{e}") }
+  })
+}
+
+test "a link to a file below the folder is read, but nothing is changed through it" with scenarios {
+  name = each("2.block", "7.log", "manifest")
+  with_tool(() => {
+    fill_store()
+    answer = output("query db")
+    link_back(name)
+    linked = files_in("db/cold")
+    expect output("query db") == answer
+
+    refused = refusal(3, "db/{name}: it's a symbolic link, which isn't followed")
+    written = run_command("write db", input: "host=a 1 3\n")
+    expect written.exit_code == if name == "2.block" { 0 } else { 3 }
+    if name != "2.block" { expect written.stderr.ends_with(refused.stderr) }
+    if name != "manifest" { expect output("seal db") == "" and output("merge db") == "" }
+
+    expect output("query db") == answer and files_in("db/cold") == linked
+  })
+}
+
+test "a sound block that's behind a link isn't discarded, whenever its store is moved"
+    with scenarios {
+  operation = each(1..=60)
+  is_replaced = each(false, true)
+  with_tool(() => {
+    for (folder, value) in [("db", 1), ("other", 2)] {
+      expect output("write {folder}", "a=1 0 {value}\na=1 7200000 {value}\n") == ""
+    }
+
+    link_back("2.block")
+    answer = output("query db")
+    interrupted = run_interrupted("discard db 2.block", "", operation, () => {
+      move("db", "db.old")
+      if is_replaced { move("other", "db") }
+    })
+
+    if operation == 60 { expect interrupted is none }  // So no operation was left out.
+    if interrupted is not none { expect output("query db.old") == answer }
   })
 }
 

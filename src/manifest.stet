@@ -1,11 +1,15 @@
 // The manifest says which files make up a store. Saving it is the only step that changes what a
 // query sees, so a change that stops anywhere before that has changed nothing.
 import bytes { Bytes }
+import file_trees
 import io
 import ./block
+import ./folders { Folder, Turn }
 import ./frames
 import ./log
 import ./samples { Span }
+
+const file_name = "manifest"
 
 // A sealed block has level 0, and a merged one is a level above those that it was made from.
 pub data Block { number: Size, level: Size, summary: block.Summary }
@@ -79,6 +83,13 @@ pub fn Manifest.with_new_log(self) -> Manifest {
 // Whether the store could have made a file of this name, other than the manifest.
 pub fn is_data_file(name: Str) -> Bool { number_of(name) is not none }
 
+// Whether this is the hidden file that one of the store's saves writes, and then renames.
+pub fn is_unfinished_save(name: Str) -> Bool {
+  marked = name.strip_prefix(".")?.strip_suffix(".saving~") else return false
+  (saved, _) = marked.cut_last('.')
+  (saved == file_name or is_data_file(saved)) and file_trees.is_unfinished(name)
+}
+
 fn number_of(name: Str) -> Int? {
   (digits, some("log" | "block")) = name.cut('.') else return none
   number = try digits.parse_digits(10)
@@ -108,21 +119,19 @@ fn Manifest.find_unaccounted(self, names: [Text]) -> Text? {
 
 // Returns none if the folder has no manifest. One that's older than the folder's blocks is refused,
 // since a query would miss their samples and a writer would remove them.
-pub fn load(folder: Path) -> Manifest? {
+pub fn load(folder: Folder) -> Manifest? {
   loop {
     found = try read(folder)
-    file = found.find_unaccounted(io.list_names(folder)) else return found
+    file = found.find_unaccounted(folder.list_names()) else return found
 
     // A writer may have moved on since the manifest was read.
     if read(folder) == found { fail Unaccounted { file } }
   }
 }
 
-fn read(folder: Path) -> Manifest? {
-  file = io.open("{folder}/manifest") catch io.Error { reason: :missing, .. } { return none }
+fn read(folder: Folder) -> Manifest? {
+  file = folder.open(file_name) catch io.Error { reason: :missing, .. } { return none }
   frames.read_value<Manifest>(file, frames.Place { at: 0, size: file.size() })
 }
 
-pub fn Manifest.save(self, folder: Path) {
-  io.save("{folder}/manifest", frames.wrap(bytes.encode(self)))
-}
+pub fn Manifest.save(self, turn: Turn) { turn.save(file_name, frames.wrap(bytes.encode(self))) }

@@ -1,10 +1,10 @@
 // A store is a folder with a manifest, a log and some blocks. Every change writes its new data
 // first, then saves the manifest, and only then removes the files that it has replaced.
-import file_changes
 import io
 import ./batch { Series }
 import ./block
 import ./conditions { Query }
+import ./folders { Folder, Turn }
 import ./frames
 import ./labels { Labels }
 import ./log
@@ -15,39 +15,35 @@ import ./schedule
 
 pub type NotAStore = no_manifest | stray_files
 
-pub fn read_manifest(folder: Path) -> Manifest {
+fn read_manifest(folder: Folder) -> Manifest {
   manifest.load(folder) else fail NotAStore.no_manifest
 }
 
 // ## Writing
 
-// One run's turn at changing a store. Other writers wait until it's dropped, but queries don't.
-pub type Writer { folder: Path, lock: io.Lock, manifest: Manifest }
+pub type Writer { turn: Turn, manifest: Manifest }
 
-fn wait_for_turn(folder: Path) -> io.Lock {
-  io.Folder.open_to_edit(folder).lock() catch io.Error { reason: :missing, .. } {
-    fail NotAStore.no_manifest
-  }
+fn wait_for_turn(path: Path) -> Turn {
+  folders.wait_for_turn(path) catch io.Error { reason: :missing, .. } { fail NotAStore.no_manifest }
 }
 
-pub fn open(folder: Path) -> Writer {
-  lock = wait_for_turn(folder)
-  resume(Writer { folder, lock, manifest: read_manifest(folder) })
+pub fn open(path: Path) -> Writer {
+  turn = wait_for_turn(path)
+  listed = read_manifest(turn.folder)
+  resume(Writer { turn, manifest: listed })
 }
 
 // Makes an empty store if there's none in the folder.
-pub fn open_or_create(folder: Path) -> Writer {
-  io.make_folders(folder)
-  lock = wait_for_turn(folder)
-  if manifest.load(folder) is some(found) {
-    return resume(Writer { folder, lock, manifest: found })
-  }
+pub fn open_or_create(path: Path) -> Writer {
+  io.make_folders(path)
+  turn = folders.wait_for_turn(path)
+  if manifest.load(turn.folder) is some(found) { return resume(Writer { turn, manifest: found }) }
 
   // A store gets its manifest before any other file. So these are someone else's, or their
   // manifest has been lost, and a new store would remove them.
-  if io.list_names(folder).any(name => manifest.is_data_file(name)) { fail NotAStore.stray_files }
+  if turn.folder.list_names().any(manifest.is_data_file) { fail NotAStore.stray_files }
 
-  var writer = Writer { folder, lock, manifest: Manifest {} }
+  var writer = Writer { turn, manifest: Manifest {} }
   writer.commit(Manifest {})
   writer
 }
@@ -55,9 +51,20 @@ pub fn open_or_create(folder: Path) -> Writer {
 // Clears away what an interrupted run left. That run's manifest may not have reached the disk, so
 // it's saved again before the files of the one before it are removed.
 fn resume(take writer: Writer) -> Writer {
-  _ = file_changes.remove_temps(writer.folder)
+  remove_unfinished_saves(writer.turn)
   if not writer.unlisted_files().is_empty() { writer.commit(writer.manifest) }
   writer
+}
+
+// The store's files are only saved in a turn, so none of these is still being written.
+fn remove_unfinished_saves(turn: Turn) {
+  claim before Turn.remove(_, name, _) { manifest.is_unfinished_save(name) }
+
+  for name in turn.folder.list_names() {
+    if manifest.is_unfinished_save(name) and turn.folder.has_regular_file(name) {
+      turn.remove(name, durable: false)
+    }
+  }
 }
 
 // The samples are durable when this returns.
@@ -65,7 +72,7 @@ pub fn Writer.write(edit self, written: [Series]) {
   claim before Manifest.save(saved, _) { last log.append returned extent and saved.log == extent }
   claim if succeeds { Manifest.save returned _ }
 
-  extent = log.append("{@folder}/{@manifest.log_name()}", @manifest.log, written)
+  extent = log.append(@turn, @manifest.log_name(), @manifest.log, written)
   @commit(Manifest { ..@manifest, log: extent })
 }
 
@@ -82,7 +89,7 @@ pub fn Writer.merge_all(edit self) {
 
 // Moves the log's samples into a new block.
 pub fn Writer.seal(edit self) {
-  claim before Manifest.save(_, _) { io.save_with returned _ }
+  claim before Manifest.save(_, _) { io.Folder.save_with returned _ }
 
   if @manifest.log is none { return }
 
@@ -95,7 +102,7 @@ pub fn Writer.seal(edit self) {
 }
 
 fn Writer.merge(edit self, merge: schedule.Merge) {
-  claim before Manifest.save(_, _) { io.save_with returned _ }
+  claim before Manifest.save(_, _) { io.Folder.save_with returned _ }
 
   number = @manifest.merge_number()
   sources = Manifest { ..@manifest, blocks: @manifest.blocks[merge.from..merge.to], log: none }
@@ -110,13 +117,13 @@ fn Writer.merge(edit self, merge: schedule.Merge) {
 
 // Saves all the samples of the files that `sources` lists as one block.
 fn Writer.save_block(self, number: Size, sources: Manifest) -> block.Summary {
-  block.save("{@folder}/{manifest.block_name(number)}", add => {
-    _ = Snapshot.open(@folder, sources, Query {}).scan(add)
+  block.save(@turn, manifest.block_name(number), add => {
+    _ = Snapshot.open(@turn.folder, sources, Query {}).scan(add)
   })
 }
 
 fn Writer.commit(edit self, take next: Manifest) {
-  claim before io.remove(_, _) { Manifest.save returned _ }
+  claim before io.Folder.remove(_, _, _) { Manifest.save returned _ }
 
   // What's removed has the name of a log or a block, and the saved manifest doesn't list it.
   claim before remove_file(_, name, _) {
@@ -126,21 +133,22 @@ fn Writer.commit(edit self, take next: Manifest) {
       and every listed in saved.blocks { name != manifest.block_name(listed.number) }
   }
 
-  next.save(@folder)
+  next.save(@turn)
   @manifest = next
 
   // A file that comes back after a power cut is removed by the next writer.
-  for name in @unlisted_files() { remove_file(@folder, name, durable: false) }
+  for name in @unlisted_files() { remove_file(@turn, name, durable: false) }
 }
 
-fn remove_file(folder: Path, name: Str, durable: Bool) { io.remove("{folder}/{name}", durable) }
+fn remove_file(turn: Turn, name: Str, durable: Bool) { turn.remove(name, durable) }
 
 fn Writer.unlisted_files(self) -> List<Text> {
   claim if succeeds {
     every name in result { manifest.is_data_file(name) and not @manifest.lists(name) }
   }
 
-  io.list_names(@folder).filter(name => manifest.is_data_file(name) and not @manifest.lists(name))
+  @turn.folder.list_names()
+    .filter(name => manifest.is_data_file(name) and not @manifest.lists(name))
 }
 
 // ## Discarding
@@ -149,7 +157,7 @@ pub type NotDiscarded = unlisted | sound
 
 // Forgets and removes a file that's missing or damaged, and returns the span that it had. It isn't
 // a Writer's job, since a Writer also removes an interrupted run's leftovers, which may be sound.
-pub fn discard(folder: Path, name: Str) -> Span {
+pub fn discard(path: Path, name: Str) -> Span {
   // It changes nothing until it has found that file damaged, and it removes no other.
   claim before Manifest.save(saved, _) {
     last read_manifest(_) returned listed
@@ -161,18 +169,18 @@ pub fn discard(folder: Path, name: Str) -> Span {
   claim before remove_file(_, removed, _) { removed == name and Manifest.save returned _ }
   claim never uses files except [files.read, wait_for_turn, Manifest.save, remove_file]
 
-  _lock = wait_for_turn(folder)
-  listed = read_manifest(folder)
+  turn = wait_for_turn(path)
+  listed = read_manifest(turn.folder)
   span = listed.span_of(name) else fail NotDiscarded.unlisted
-  if not is_damaged(folder, listed.only(name)) { fail NotDiscarded.sound }
+  if not is_damaged(turn.folder, listed.only(name)) { fail NotDiscarded.sound }
 
-  listed.without(name).save(folder)
-  remove_file(folder, name, durable: true)
+  listed.without(name).save(turn)
+  remove_file(turn, name, durable: true)
   span
 }
 
 // Whether any of the listed files is missing or damaged. Fails if that can't be told.
-fn is_damaged(folder: Path, listed: Manifest) -> Bool {
+fn is_damaged(folder: Folder, listed: Manifest) -> Bool {
   claim if succeeds {
     result
       == (read_in_full failed frames.Damaged(_)
@@ -188,7 +196,7 @@ fn is_damaged(folder: Path, listed: Manifest) -> Bool {
 }
 
 // Reads every part of the listed files that any command relies on.
-fn read_in_full(folder: Path, listed: Manifest) {
+fn read_in_full(folder: Folder, listed: Manifest) {
   opened = Snapshot.open(folder, listed, Query {})
   for (file, summary) in opened.blocks { block.check_index(file, summary) }
 
@@ -209,28 +217,35 @@ pub type Snapshot {
 
 pub data Opened { blocks: Int = 0, chunks: Int = 0 }
 
+fn open_to_read(path: Path) -> Folder {
+  folders.open_to_read(path) catch io.Error { reason: :missing, .. } { fail NotAStore.no_manifest }
+}
+
+pub fn list(path: Path) -> Manifest { read_manifest(open_to_read(path)) }
+
 // It takes no lock, so a query and a writer never wait for each other.
-pub fn snapshot(folder: Path, query: Query) -> Snapshot {
+pub fn snapshot(path: Path, query: Query) -> Snapshot {
   loop {
+    folder = open_to_read(path)
     listed = read_manifest(folder)
     return Snapshot.open(folder, listed, query) catch e {
-      // A writer may have replaced the file since the manifest was read.
-      if e.reason is :missing and read_manifest(folder) != listed { continue }
+      // The file, or the whole store, may have been replaced since the manifest was read.
+      if e.reason is :missing and list(path) != listed { continue }
       fail e
     }
   }
 }
 
-fn Snapshot.open(folder: Path, listed: Manifest, query: Query) -> Snapshot {
+fn Snapshot.open(folder: Folder, listed: Manifest, query: Query) -> Snapshot {
   var opened = Snapshot { query, blocks: [], log: none }
   for Block { number, summary, .. } in listed.blocks {
     if summary.span.overlaps(query.span) {
-      opened.blocks.push((io.open("{folder}/{manifest.block_name(number)}"), summary))
+      opened.blocks.push((folder.open(manifest.block_name(number)), summary))
     }
   }
 
   if listed.log is some(extent) and extent.span.overlaps(query.span) {
-    opened.log = (io.open("{folder}/{listed.log_name()}"), extent)
+    opened.log = (folder.open(listed.log_name()), extent)
   }
 
   opened

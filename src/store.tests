@@ -98,10 +98,10 @@ fn check_reads(query: Query, hosts: [Text], marked: [Marked]) {
     expect (query, chunk, disk.seen.contains(chunk.mark)) == (query, chunk, is_needed)
   }
 
-  // It opens the manifest, and of the other files only those whose span could match.
+  // It opens the folder and the manifest, and of the other files only those whose span could match.
   blocks = [0, 1000].count(first => share_a_time(Span { first, last: first + 498 }, query.span))
   logs = Int(share_a_time(Span { first: 2000, last: 3498 }, query.span))
-  expect Disk.open.calls.size - opens_before == 1 + blocks + logs
+  expect Disk.open.calls.size - opens_before == 2 + blocks + logs
   expect opened == Opened { blocks, chunks: matching }
 
   // These are the other ways to read a file, which the watcher wouldn't see.
