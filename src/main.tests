@@ -1380,6 +1380,25 @@ test "a file of an earlier format is discarded only if it's damaged" with scenar
   })
 }
 
+// ## Writing to a damaged log
+
+test "a write to a damaged log is refused, until the log is restored or discarded" with scenarios {
+  is_restored = each(false, true)
+  with_tool(() => {
+    write_lines("a=1 1 1\n")
+    sound = all_files()["db/1.log"]
+    Harm.flipped(u16(8 * (sound.size - 2))).apply("db/1.log")
+    files = all_files()
+    expect run_command("write db", input: "a=1 2000 2\n") == refusal(3, "db/1.log is damaged")
+    expect all_files() == files
+
+    if is_restored { write_file("db/1.log", sound) } else { _ = output("discard db 1.log") }
+    write_lines("a=1 2000 2\n")
+    expect output("seal db") == ""
+    expect output("query db") == if is_restored { "a=1 1 1\na=1 2000 2\n" } else { "a=1 2000 2\n" }
+  })
+}
+
 // ## Summaries
 
 // Makes 2.block, and a log that replaces one of its values.
