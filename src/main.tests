@@ -1399,6 +1399,90 @@ test "a write to a damaged log is refused, until the log is restored or discarde
   })
 }
 
+// Tries a write and a discard on the same files, and expects them to agree about the log.
+fn check_write_against_discard(name: Str) {
+  files = files_in("db")
+  is_damaged = run_command("discard db {name}").exit_code == 0
+  put_files("db", files)
+
+  result = run_command("write db", input: "zone=c 3 4\n")
+  if is_damaged {
+    expect result.exit_code == 3 and result.stderr.starts_with("metrics: db/{name}")
+    expect files_in("db") == files
+  } else {
+    expect result == CommandResult {} and output("seal db") == ""
+    expect output("query db zone=c") == "zone=c 3 4\n"
+  }
+}
+
+// Which builds wrote the log. This one may have added to an earlier one's.
+table Origin   | files: List<(Text, List<u8>)> | is_added_to: Bool {
+  fresh        | []                            | true
+  first        | copied(first_format)          | false
+  first_added  | copied(first_format)          | true
+  second       | copied(second_format)         | false
+  second_added | copied(second_format)         | true
+}
+
+fn copied(files: [(Str, [u8])]) -> List<(Text, List<u8>)> {
+  files.map(((name, contents)) => (copy name, copy contents))
+}
+
+// Makes a store whose log is 3.log, with leftovers that a write would clear away.
+fn Origin.make_store(self) {
+  for (name, contents) in @files { write_file("db/{name}", contents) }
+  if self is :fresh { write_lines("a=1 0 0\na=1 7200000 0\n") }
+  if @is_added_to {
+    for lines in ["a=1 1 1\nb=1 1 1\n", "b=1 2 2\n"] { write_lines(lines) }
+  }
+
+  write_file("db/.4.block.03cf9bd7859cad96.saving~", "left by a killed seal")
+}
+
+test "a write is refused, and changes nothing, just when discard would take the log" (
+  origin: Origin,
+  harm: Harm,
+  has_unfinished_write: Bool,
+) with scenarios {
+  set_time_limit(120s)
+  with_tool(() => {
+    origin.make_store()
+    if has_unfinished_write {
+      write_file("db/3.log", concat([all_files()["db/3.log"], "unfinished"]))
+    }
+
+    if harm is not :removed { write_file("db/4.block", "may be the only sound copy") }
+    harm.apply("db/3.log")
+    check_write_against_discard("3.log")
+  })
+}
+
+// Such damage leaves the right checksum at the end of every frame.
+test "a write notices when one write's samples are replaced by another's" with scenarios {
+  with_tool(() => {
+    write_lines("a=1 1 1\n")
+    first = all_files()["db/1.log"]
+    expect output("write other", "a=1 1 2\n") == ""
+    other = all_files()["other/1.log"]
+    expect other.size == first.size
+    for kept in 0..=first.size {
+      put_files("db", Map())
+      write_lines("a=1 1 1\n")
+      write_file("db/1.log", concat([first[..kept], other[kept..]]))
+      check_write_against_discard("1.log")
+    }
+  })
+}
+
+test "a write with no samples doesn't need the log" with scenarios {
+  with_tool(() => {
+    write_lines("a=1 1 1\n")
+    write_file("db/1.log", "junk")
+    write_lines("\n")
+    expect read_file("db/1.log") == "junk"
+  })
+}
+
 // ## Summaries
 
 // Makes 2.block, and a log that replaces one of its values.
