@@ -28,6 +28,7 @@
 14. A write with `--unit ms` does just what one with no unit does.
 15. A command never changes a store where it doesn't have the writers' turn, however folders and
     links are moved meanwhile.
+16. A write never adds samples to a log that's already damaged.
 
 ## Other rules
 - A series has at least one label. A name is ASCII letters, digits and `_`, doesn't start with a
@@ -62,6 +63,8 @@
   limit on open files.
 - A write that exits with 3 may have stored its samples, and can be run again. If only the seal or
   merge after it failed, it says so, and the next write tries that again.
+- A write with no samples doesn't check the log. A write that's refused for a damaged or missing log
+  doesn't even clear away a crash's leftovers.
 - A query that meets damage stops with 3. What it printed first is right, but incomplete. Nothing
   repairs a damaged file. Until it's restored or discarded, it stops any seal or merge that needs
   it, and the merges that are due after that one.

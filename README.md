@@ -100,8 +100,9 @@ memory until every sample has been read, at about 70 bytes a line and 400 more f
 ## Backups and damage
 A backup is the whole folder, copied while nothing writes, without hard links, and restored whole.
 
-A damaged or missing file is reported by each command that needs it. If there's no backup, give up
-on that block or log, by the name that `status` lists:
+A damaged or missing file is reported by each command that needs it. A write that has samples checks
+the whole log first, and if that's damaged or missing, it exits with 3 and changes nothing. If
+there's no backup, give up on the block or log, by the name that `status` lists:
 
     ./metrics discard db 2.block
 
@@ -146,8 +147,10 @@ Summaries:
 Changing files (the manifest is the file that lists a store's blocks and its log):
 - No file is changed by its path, but only through an open folder whose lock the command has taken.
   That a command reads from that same folder is only tested.
-- The manifest is saved only after a write has synced the log, or a seal or a merge has saved its
-  block. A write succeeds only if the manifest was saved.
+- A write that has samples changes no file of a store until the log has passed its check. That the
+  check refuses just the logs that `discard` would take is only tested.
+- The manifest is saved with new samples only after a write has synced the log, or a seal or a merge
+  has saved its block. A write succeeds only if the manifest was saved.
 - A write, a seal or a merge removes only unfinished saves, and files named like a log or a block
   that the manifest it has just saved doesn't list.
 - Those two rules don't prove that no sample is lost. It's only tested that the new manifest lists

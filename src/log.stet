@@ -5,15 +5,15 @@
 //   a frame    a list of Runs
 //
 // A series' labels are written only once, and runs refer to it by number, counting from 0 in the
-// order that the headers introduce them. So a write reads only headers, and a query skips the runs
-// of any record that's outside its span.
+// order that the headers introduce them. So a write decodes only headers, and a query skips the
+// runs of any record that's outside its span.
 import bytes { Bytes }
 import crc
 import io
 import ./batch { Series }
 import ./chunks { Chunk }
 import ./conditions { Query }
-import ./folders { Turn }
+import ./folders { Folder, Turn }
 import ./frames { Place }
 import ./labels { Labels }
 import ./samples { Span }
@@ -35,28 +35,57 @@ data Run { series: Size, first: Int, last: Int, count: chunks.Count, bits: List<
 
 Run is Bytes { is_saved = true }
 
+// A log that has been found sound, with what's needed to add to it. Only `check` makes one.
+pub type Sound {
+  name: Text,
+  pub readonly extent: Extent?,
+  numbers: Map<Labels, Size>,
+  checksum: u32,
+}
+
+// Fails if the log is missing or any part of its extent is damaged.
+pub fn check(folder: Folder, name: Str, extent: Extent?) -> Sound {
+  claim if succeeds { result.extent == extent }
+
+  var numbers = Map<Labels, Size>()
+  listed = extent else return Sound { name, extent, numbers, checksum: 0 }
+  file = folder.open(name)
+
+  // Where checksums lead from the manifest to every frame, they show that it's just as written.
+  var is_vouched_for = listed.checksum is not none
+  checksum = each_header(file, listed, (header, runs_place) => {
+    for series in header.new_series { numbers[series] = numbers.size }
+    _ = frames.read(file, runs_place)
+    if runs_place.checksum is none { is_vouched_for = false }
+  })
+
+  if not is_vouched_for {
+    for series in select(file, listed, Query {}) {
+      if series.chunks.any(chunk => chunk.unpack() is none) { fail frames.damaged(file) }
+    }
+  }
+
+  Sound { name, extent, numbers, checksum }
+}
+
 // Adds a record and syncs it. It only counts once the caller has saved the extent that's returned.
-pub fn append(turn: Turn, name: Str, extent: Extent?, written: [Series]) -> Extent? {
+pub fn append(turn: Turn, sound: Sound, written: [Series]) -> Extent? {
   claim after io.Appender.add(_, _) returned _ { io.Appender.sync called }
-  claim if succeeds and result != extent { last io.Appender.sync returned _ }
+  claim if succeeds and result != sound.extent { last io.Appender.sync returned _ }
 
   // The log's span encloses what it had and each new chunk, and the record's encloses its chunks.
-  claim if succeeds and extent is some(earlier) {
+  claim if succeeds and sound.extent is some(earlier) {
     result is some(grown) and grown.span.encloses(earlier.span)
   }
 
   claim if succeeds { encloses_all(result?.span, written) }
   claim before bytes.encode<Header>(header) { encloses_all(header.span, written) }
 
+  extent = sound.extent
   span = span_of(written) else return extent
-  var log = turn.open_appender(name)
-  var numbers = Map<Labels, Size>()
-  var checksum = each_header(log.file, extent, (header, _) => {
-    for series in header.new_series { numbers[series] = numbers.size }
-  })
-
+  var log = turn.open_appender(sound.name), checksum = sound.checksum
   log.cut_to(extent?.size else 0)
-  log.add(record(written, span, numbers, edit checksum))
+  log.add(record(written, span, sound.numbers, edit checksum))
   log.sync()
   Extent { size: log.size, span: span.joined(extent?.span), checksum }
 }
@@ -135,8 +164,8 @@ pub fn select(file: io.File, extent: Extent, query: Query) -> List<Series> {
 
 // Visits each record of the extent, with the place of its runs, and returns the headers' checksum.
 // That's tested last, so don't act on what was visited until this returns.
-fn each_header<E>(file: io.File, extent: Extent?, visit: fn(Header, Place) fails E) -> u32 {
-  size = extent?.size else 0
+fn each_header<E>(file: io.File, extent: Extent, visit: fn(Header, Place) fails E) -> u32 {
+  size = extent.size
   if file.size() < size { fail frames.damaged(file) }
 
   var at: Size = 0, checksum: u32 = 0
@@ -156,6 +185,6 @@ fn each_header<E>(file: io.File, extent: Extent?, visit: fn(Header, Place) fails
     at = runs_at + header.runs_size
   }
 
-  if extent?.checksum is some(expected) and expected != checksum { fail frames.damaged(file) }
+  if extent.checksum is some(expected) and expected != checksum { fail frames.damaged(file) }
   checksum
 }

@@ -6,7 +6,8 @@ with Fs, Disk, FileInfo, FileControl = FakeDisk.new()
 fn add(extent: Extent?, lines: [Str]) -> Extent {
   var written = batch.Batch.new()
   for line in lines { written.add_line("{line}\n") }
-  append(folders.wait_for_turn("."), "log", extent, written.pack()) else panic("the log is empty")
+  turn = folders.wait_for_turn(".")
+  append(turn, check(turn.folder, "log", extent), written.pack()) else panic("the log is empty")
 }
 
 // Returns each selected chunk's series and first time.
@@ -33,6 +34,29 @@ test "a record that was never committed is ignored, and then written over" {
   _ = add(extent, ["lost=1 2 0", "lost=2 2 0"])
   expect selected(extent) == ["a=1 1"]
   expect selected(add(extent, ["b=1 3 0"])) == ["a=1 1", "b=1 3"]
+}
+
+// Makes a log of one sample in the first format, where nothing ties a record's runs to its header.
+fn first_format_log(series: Size, count: chunks.Count) -> Extent {
+  Chunk { span, bits, .. } = chunks.pack([samples.Sample { time: 0, value: 0 }])
+  runs: List<Run> = [Run { series, first: 0, last: 0, count, bits }]
+  runs_frame = frames.wrap(bytes.encode(runs))
+  header = Header { new_series: [labels.parse("a=1")], span, runs_size: runs_frame.size }
+  header_frame = frames.wrap(bytes.encode(header))
+  Fs.files["log"] = concat([u64(header_frame.size).le_bytes(), header_frame, runs_frame])
+  Extent { size: Fs.files["log"].size, span }
+}
+
+test "a first-format log isn't added to if its runs can't be read, though its frames are sound" {
+  (series, count) = each((1, 1), (0, 240))
+  expect add(first_format_log(series, count), ["a=1 1 0"]) fails frames.Damaged { .. }
+
+  // The same goes once the log has been added to, and so has a checksum.
+  grown = add(first_format_log(0, 1), ["a=1 1 0"])
+  whole = io.read("log")
+  size = first_format_log(series, count).size
+  Fs.files["log"].extend(whole[size..])
+  expect add(grown, ["a=1 2 0"]) fails frames.Damaged { .. }
 }
 
 test "a log that has been cut short is reported, and isn't added to" {

@@ -30,14 +30,16 @@ fn wait_for_turn(path: Path) -> Turn {
 pub fn open(path: Path) -> Writer {
   turn = wait_for_turn(path)
   listed = read_manifest(turn.folder)
-  resume(Writer { turn, manifest: listed })
+  var writer = Writer { turn, manifest: listed }
+  writer.clear_leftovers()
+  writer
 }
 
-// Makes an empty store if there's none in the folder.
+// Makes an empty store if there's none in the folder. Otherwise it changes nothing.
 pub fn open_or_create(path: Path) -> Writer {
   io.make_folders(path)
   turn = folders.wait_for_turn(path)
-  if manifest.load(turn.folder) is some(found) { return resume(Writer { turn, manifest: found }) }
+  if manifest.load(turn.folder) is some(found) { return Writer { turn, manifest: found } }
 
   // A store gets its manifest before any other file. So these are someone else's, or their
   // manifest has been lost, and a new store would remove them.
@@ -50,10 +52,9 @@ pub fn open_or_create(path: Path) -> Writer {
 
 // Clears away what an interrupted run left. That run's manifest may not have reached the disk, so
 // it's saved again before the files of the one before it are removed.
-fn resume(take writer: Writer) -> Writer {
-  remove_unfinished_saves(writer.turn)
-  if not writer.unlisted_files().is_empty() { writer.commit(writer.manifest) }
-  writer
+fn Writer.clear_leftovers(edit self) {
+  remove_unfinished_saves(@turn)
+  if not @unlisted_files().is_empty() { @commit(@manifest) }
 }
 
 // The store's files are only saved in a turn, so none of these is still being written.
@@ -69,10 +70,30 @@ fn remove_unfinished_saves(turn: Turn) {
 
 // The samples are durable when this returns.
 pub fn Writer.write(edit self, written: [Series]) {
+  claim if succeeds { Manifest.save returned _ }
+  claim if succeeds and not written.is_empty() { Writer.append returned _ }
+
+  // If there are samples, nothing is changed until the log has been found sound. Even a leftover
+  // stays, since it may be the only sound copy of the log's samples.
+  claim before Writer.clear_leftovers(_) { written.is_empty() or log.check returned _ }
+  claim before Manifest.save(_, _) { written.is_empty() or log.check returned _ }
+  claim never uses files except [files.read, Writer.clear_leftovers, Writer.append, Writer.commit]
+
+  if written.is_empty() {
+    @clear_leftovers()
+    return @commit(@manifest)
+  }
+
+  sound = log.check(@turn.folder, @manifest.log_name(), @manifest.log)
+  @clear_leftovers()
+  @append(sound, written)
+}
+
+fn Writer.append(edit self, sound: log.Sound, written: [Series]) {
   claim before Manifest.save(saved, _) { last log.append returned extent and saved.log == extent }
   claim if succeeds { Manifest.save returned _ }
 
-  extent = log.append(@turn, @manifest.log_name(), @manifest.log, written)
+  extent = log.append(@turn, sound, written)
   @commit(Manifest { ..@manifest, log: extent })
 }
 
