@@ -111,6 +111,32 @@ fn check_reads(query: Query, hosts: [Text], marked: [Marked]) {
 
 fn share_a_time(a: Span, b: Span) -> Bool { max(a.first, b.first) <= min(a.last, b.last) }
 
+// ## Small writes
+
+// Returns how many bytes are read by the writes of these numbers, in which 100 hosts take turns.
+fn bytes_read_by_writes(from: Int, to: Int) -> Int {
+  var total = 0
+  for number in from..to {
+    var lines = batch.Batch.new(), disk = WatchedDisk {}
+    lines.add_line("host=h{number % 100} {number / 100 * 15_000} {number}\n")
+    with Disk = edit disk {
+      var writer = open_or_create("db")
+      writer.write(lines.pack())
+      writer.catch_up()
+    }
+
+    total += disk.seen.size
+  }
+
+  total
+}
+
+test "small writes don't read more and more as they pile up" {
+  set_time_limit(120s)
+  first_thousand = bytes_read_by_writes(0, 1000)
+  expect bytes_read_by_writes(1000, 2000) <= 2 * first_thousand
+}
+
 // ## The index, by way of a block's file
 
 type Name = a | b | c
