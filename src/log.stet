@@ -21,8 +21,9 @@ import ./samples { Span }
 const prefix_size = 8
 
 // The part of the log that counts. Any bytes after `size` are from a write that didn't finish.
-// `checksum` covers all of its headers, and is none in a store's first format.
-pub data Extent { size: Size, span: Span, checksum: u32? = none }
+// `checksum` covers all of its headers, and is none in a store's first format. `writes`
+// counts its records, and is 0 if the last one is from a build that didn't count them.
+pub data Extent { size: Size, span: Span, checksum: u32? = none, writes: Size = 0 }
 
 data Header { new_series: List<Labels>, span: Span, runs_size: Size, runs_checksum: u32? = none }
 
@@ -41,14 +42,15 @@ pub type Sound {
   pub readonly extent: Extent?,
   numbers: Map<Labels, Size>,
   checksum: u32,
+  writes: Size,
 }
 
 // Fails if the log is missing or any part of its extent is damaged.
 pub fn check(folder: Folder, name: Str, extent: Extent?) -> Sound {
   claim if succeeds { result.extent == extent }
 
-  var numbers = Map<Labels, Size>()
-  listed = extent else return Sound { name, extent, numbers, checksum: 0 }
+  var numbers = Map<Labels, Size>(), writes: Size = 0
+  listed = extent else return Sound { name, extent, numbers, checksum: 0, writes }
   file = folder.open(name)
 
   // Where checksums lead from the manifest to every frame, they show that it's just as written.
@@ -57,6 +59,7 @@ pub fn check(folder: Folder, name: Str, extent: Extent?) -> Sound {
     for series in header.new_series { numbers[series] = numbers.size }
     _ = frames.read(file, runs_place)
     if runs_place.checksum is none { is_vouched_for = false }
+    writes += 1
   })
 
   if not is_vouched_for {
@@ -65,7 +68,7 @@ pub fn check(folder: Folder, name: Str, extent: Extent?) -> Sound {
     }
   }
 
-  Sound { name, extent, numbers, checksum }
+  Sound { name, extent, numbers, checksum, writes }
 }
 
 // Adds a record and syncs it. It only counts once the caller has saved the extent that's returned.
@@ -87,7 +90,7 @@ pub fn append(turn: Turn, sound: Sound, written: [Series]) -> Extent? {
   log.cut_to(extent?.size else 0)
   log.add(record(written, span, sound.numbers, edit checksum))
   log.sync()
-  Extent { size: log.size, span: span.joined(extent?.span), checksum }
+  Extent { size: log.size, span: span.joined(extent?.span), checksum, writes: sound.writes + 1 }
 }
 
 spec fn encloses_all(span: Span?, written: [Series]) -> Bool {

@@ -59,6 +59,12 @@ test "a first-format log isn't added to if its runs can't be read, though its fr
   expect add(grown, ["a=1 2 0"]) fails frames.Damaged { .. }
 }
 
+test "a log's writes are counted, with those of a build that didn't count them" {
+  extent = add(add(none, ["a=1 1 0", "a=2 1 0"]), ["a=1 1 0"])
+  expect extent.writes == 2
+  expect add(Extent { ..extent, writes: 0 }, ["a=1 2 0"]).writes == 3
+}
+
 test "a log that has been cut short is reported, and isn't added to" {
   extent = add(add(none, ["a=1 1 0"]), ["a=1 2 0"])
   whole = io.read("log")

@@ -99,6 +99,9 @@ fn Writer.append(edit self, sound: log.Sound, written: [Series]) {
 
 // Does whatever the schedule says is due.
 pub fn Writer.catch_up(edit self) {
+  // The next write has to read the whole log, so what's left of it is short, whatever was written.
+  claim if succeeds and @manifest.log is some(left) { left.writes < 1000 and left.size < 32 << 20 }
+
   if @manifest.log is some(extent) and schedule.is_seal_due(extent) { @seal() }
   while schedule.due_merge(@manifest.blocks) is some(merge) { @merge(merge) }
 }
