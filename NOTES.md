@@ -54,9 +54,9 @@
 - An option that's given twice has its last value, so `--by host --by region` is `--by region`.
 - A bucket that starts before the least 64-bit time is printed with that least time.
 - A counter that restarts below zero adds that negative value to its `increase`.
-- The two hours that make a seal due are the samples', and the machine's clock is never read. The
-  log is also sealed once it has 32 MiB. A seal takes the whole log, so a backfill makes one long
-  block, and blocks' spans overlap if samples came late.
+- The two hours that make a seal due are the samples', and the machine's clock is never read. A
+  seal takes the whole log, so a backfill makes one long block, and blocks' spans overlap if samples
+  came late. Only a write that has samples counts toward the 1,000 that also make one due.
 - Four neighboring blocks that have been through equally many merges become one, unless together
   they have more than 256 MiB. `merge` keeps to that size too.
 - A query keeps each block in its span open, so it exits with 3 if there are more than the system's

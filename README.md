@@ -1,8 +1,9 @@
 # metrics
 
 A store for whole-number measurements, kept in a folder. Fresh samples go to a log, bit-packed in
-chunks that record only how the time step and the value changed. Every two hours of samples, the log
-is sealed into a block with its own label index, and neighboring blocks are merged into longer ones.
+chunks that record only how the time step and the value changed. At least every two hours of samples,
+the log is sealed into a block with its own label index, and neighboring blocks are merged into
+longer ones.
 
 ## Running it
     stet build
@@ -37,7 +38,8 @@ If a collector doesn't count in milliseconds, give `write` its unit, which is `s
 A time is never rounded, so it has to come to a whole number of milliseconds that fits in 64 bits.
 With `--unit us`, `1700000000250000` is stored, but `1700000000250001` is a bad line.
 
-Writes seal and merge when that's due, so the other commands are optional:
+A write seals the log once it spans two hours, has 32 MiB or holds 1,000 writes, whichever comes
+first. It also makes any merges that are due, so these commands are optional:
 
     ./metrics seal db      # seals the log now
     ./metrics merge db     # merges neighboring blocks now, as far as their sizes allow
@@ -157,6 +159,8 @@ Changing files (the manifest is the file that lists a store's blocks and its log
   the right files, that a new block overwrites no other, that only an unfinished write is cut off
   the log, and that a save survives a power cut. So is which names look like a log, a block or an
   unfinished save.
+- A write that succeeds leaves a log of less than 32 MiB and fewer than 1,000 writes, by the
+  manifest's count. That the count is right is only tested.
 - `discard` changes nothing unless it has just found the named file damaged or missing. It saves a
   manifest that lists every other file as before, and then removes that file alone. Telling a
   damaged file from a sound one is only tested.

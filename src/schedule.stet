@@ -4,8 +4,10 @@ import ./manifest { Block }
 
 const block_ms = 2 * 60 * 60 * 1000
 
-// Every write reads the log's headers and a query may read all of it, so it's kept small.
+// Every write checks the whole log, and a query may read all of it, so it's kept small. Checking
+// this many records takes about as long as the rest of a small write.
 const max_log_bytes = 32 << 20
+const max_log_writes = 1000
 
 // Blocks of 2 hours become 8, then 32 and so on, so a sample is rewritten only a few times.
 const blocks_per_merge = 4
@@ -18,7 +20,9 @@ const max_merge_bytes = 256 << 20
 pub data Merge { from: Size, to: Size } where from + 2 <= to
 
 pub fn is_seal_due(extent: log.Extent) -> Bool {
-  extent.size >= max_log_bytes or i128(extent.span.last) - extent.span.first >= block_ms
+  extent.size >= max_log_bytes
+    or extent.writes >= max_log_writes
+    or i128(extent.span.last) - extent.span.first >= block_ms
 }
 
 // Finds the first four neighbors that have the same level, and aren't too large together.
