@@ -196,3 +196,27 @@ test "a query reads the entries of only the series that a block's index selects"
     expect (host, disk.seen.contains(bytes.encode(entry))) == (host, filter.hosts.has(host))
   }
 }
+
+fn bytes_read_by(query: Query) -> Int {
+  var disk = WatchedDisk {}
+  _ = with Disk = edit disk {
+    snapshot("db", query).scan((_, _) => {})
+  }
+
+  disk.seen.size
+}
+
+test "leaving out a list of series reads no more of a block than leaving out one" {
+  var lines = batch.Batch.new(), writer = open_or_create("db")
+  for id in 1..=200 { lines.add_line("id={id} 0 1\n") }
+  writer.write(lines.pack())
+  writer.seal()
+
+  left_out = List.filled_by(50, at => {
+    conditions.Condition { name: "id", operator: :differs, operand: "{at + 1}" }
+  })
+
+  expect found_series(Query { conditions: left_out }).size == 150
+  expect bytes_read_by(Query { conditions: left_out })
+    <= bytes_read_by(Query { conditions: left_out[..1] })
+}
