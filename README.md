@@ -194,6 +194,8 @@ Changing files (the manifest is the file that lists a store's blocks and its log
 - Stores that earlier builds wrote are still read, in both earlier formats. The first had fewer
   checksums, and neither had a list of discarded files.
 - When seals and merges fall due.
+- Small writes don't slow down as they pile up, and many conditions of any kind take about as long
+  from a block as from the log, or less.
 
 ## The code
 | In src/ | Has |

@@ -180,6 +180,7 @@ pub fn select(take file: io.File, summary: Summary, query: Query) -> Cursor {
   contents = frames.read_value<Contents>(file, summary.contents)
   var by_name = Map<Text, Postings>()
   for Condition { name, .. } in query.conditions {
+    if by_name.has(name) { continue }
     place = contents.postings.get(name) else continue
     by_name[name] = frames.read_value<Postings>(file, place)
   }

@@ -69,75 +69,140 @@ pub proof fn selects_like_the_log(index: Index, query: Query) {
 pub fn select(query: Query, by_name: Map<Text, Postings>, count: Size) -> List<Bool>? {
   claim if result is some(is_selected) { is_selected.size == count }
   claim every all: List<Labels> {
-    if all.size == count and are_enough(by_name, query, all) {
+    if all.size == count and are_enough(by_name, query.conditions, all) {
       result is some(is_selected)
         and every at, series in all { is_selected[at] == query.selects(series) }
     }
   }
 
-  var is_selected = List.filled(count, true)
-  for done, condition in query.conditions {
+  // Going through a label's values is slow, so conditions are taken in rounds. But any one of them
+  // may spare a series all the later ones, so a round has about a quarter as many as came before.
+  var is_selected = List.filled(count, true), done = 0
+  while done < query.conditions.size {
+    invariant is_selected.size == count and 0 <= done <= query.conditions.size
     invariant every all: List<Labels> {
-      if all.size == count and are_enough(by_name, query, all) {
+      if all.size == count and are_enough(by_name, query.conditions, all) {
         every at, series in all {
-          is_selected[at]
-            == every met in query.conditions[..done] { met.accepts(series.value_of(met.name)) }
+          is_selected[at] == meets_all(series, query.conditions[..done])
         }
       }
     }
 
-    meets = try match by_name.get(condition.name) {
-      some(postings) => postings.meeting(condition, count)
-      none => Postings {}.meeting(condition, count)
-    }
-
-    for at in 0..count { is_selected[at] = is_selected[at] and meets[at] }
+    end = min(done + done / 4 + 1, query.conditions.size)
+    is_selected = try narrow(is_selected, query.conditions[done..end], by_name)
+    done = end
   }
 
   is_selected
 }
 
-// Whether each name that the query mentions has its true postings.
-pub spec fn are_enough(by_name: Map<Text, Postings>, query: Query, all: [Labels]) -> Bool {
-  every condition in query.conditions {
+spec fn meets_all(series: Labels, conditions: [Condition]) -> Bool {
+  every condition in conditions { condition.accepts(series.value_of(condition.name)) }
+}
+
+// Whether each name that the conditions mention has its true postings.
+pub spec fn are_enough(
+  by_name: Map<Text, Postings>,
+  conditions: [Condition],
+  all: [Labels],
+) -> Bool {
+  every condition in conditions {
     (by_name.get(condition.name) else Postings {}).describe(condition.name, all)
   }
 }
 
-// Says whether each of `count` series meets a condition on this label. It tests each value once,
-// however many series have it. Returns none if the postings name a series that isn't there.
-fn Postings.meeting(self, condition: Condition, count: Size) -> List<Bool>? {
-  claim if result is some(meets) { meets.size == count }
+// Keeps the selected series that meet all of the conditions, with one pass for each label.
+fn narrow(
+  take is_selected: List<Bool>,
+  conditions: [Condition],
+  by_name: Map<Text, Postings>,
+) -> List<Bool>? {
+  spec before = old is_selected
+  claim if result is some(kept) { kept.size == before.size }
   claim every all: List<Labels> {
-    if all.size == count and @describe(condition.name, all) {
-      result is some(meets) and every at, series in all {
-        meets[at] == condition.accepts(series.value_of(condition.name))
-      }
+    if all.size == before.size and are_enough(by_name, conditions, all) {
+      result is some(kept)
+        and every at, series in all { kept[at] == (before[at] and meets_all(series, conditions)) }
     }
   }
 
-  var meets = List.filled(count, condition.accepts(""))
-  for value, members in @by_value {
+  groups = conditions.group_by(condition => condition.name)
+  for name, named in groups {
+    invariant is_selected.size == before.size
     invariant every all: List<Labels> {
-      if all.size == count and @describe(condition.name, all) {
+      if all.size == before.size and are_enough(by_name, conditions, all) {
         every at, series in all {
-          own = series.value_of(condition.name)
-          (_rest.has(own) and not own.is_empty()) or meets[at] == condition.accepts(own)
+          has_met = every met in conditions {
+            _rest.has(met.name) or met.accepts(series.value_of(met.name))
+          }
+
+          is_selected[at] == (before[at] and has_met)
         }
       }
     }
 
-    is_accepted = condition.accepts(value)
+    // A group has just the conditions on its label.
+    prove every condition in named { conditions.has(condition) and condition.name == name }
+    prove every condition in conditions { condition.name != name or named.has(condition) }
+
+    is_selected = try match by_name.get(name) {
+      some(postings) => postings.meeting(named, is_selected)
+      none => Postings {}.meeting(named, is_selected)
+    }
+  }
+
+  is_selected
+}
+
+// Says whether each series is selected and meets these conditions on this label. It tests a value
+// once, however many series have it, and only if one of them is selected. Returns none if the
+// postings name a series that isn't there.
+fn Postings.meeting(self, conditions: [Condition], is_selected: [Bool]) -> List<Bool>? {
+  claim if result is some(meets) { meets.size == is_selected.size }
+  claim every name: Text {
+    every all: List<Labels> {
+      are_on_label = every condition in conditions { condition.name == name }
+      if all.size == is_selected.size and @describe(name, all) and are_on_label {
+        result is some(meets) and every at, series in all {
+          meets[at] == (is_selected[at] and meets_all(series, conditions))
+        }
+      }
+    }
+  }
+
+  count = is_selected.size
+  var meets = if all_accept(conditions, "") { copy is_selected } else { List.filled(count, false) }
+  for value, members in @by_value {
+    invariant every name: Text {
+      every all: List<Labels> {
+        are_on_label = every condition in conditions { condition.name == name }
+        if all.size == count and @describe(name, all) and are_on_label {
+          every at, series in all {
+            own = series.value_of(name)
+            (_rest.has(own) and not own.is_empty())
+              or meets[at] == (is_selected[at] and meets_all(series, conditions))
+          }
+        }
+      }
+    }
+
+    if members.any(series => series >= count) { return none }
+
+    is_accepted = members.any(series => is_selected[series]) and all_accept(conditions, value)
     spec before = meets
     for done, series in members {
       invariant every at in 0..count {
-        meets[at] == if any i in 0..done { members[i] == at } { is_accepted } else { before[at] }
+        is_done = any i in 0..done { members[i] == at }
+        meets[at] == if is_done { is_selected[at] and is_accepted } else { before[at] }
       }
 
-      if series >= count { return none }
-      meets[series] = is_accepted
+      meets[series] = is_selected[series] and is_accepted
     }
   }
 
   meets
+}
+
+fn all_accept(conditions: [Condition], value: Str) -> Bool {
+  conditions.all(condition => condition.accepts(value))
 }
