@@ -53,8 +53,9 @@ pub fn check(folder: Folder, name: Str, extent: Extent?) -> Sound {
   listed = extent else return Sound { name, extent, numbers, checksum: 0, writes }
   file = folder.open(name)
 
-  // Where checksums lead from the manifest to every frame, they show that it's just as written.
-  var is_vouched_for = listed.checksum is not none
+  // Where checksums lead from the manifest to every frame, they show that the log is as the last
+  // write left it. That's enough unless it was an earlier build's write, which didn't check.
+  var is_vouched_for = listed.writes > 0
   checksum = each_header(file, listed, (header, runs_place) => {
     for series in header.new_series { numbers[series] = numbers.size }
     _ = frames.read(file, runs_place)

@@ -59,6 +59,14 @@ test "a first-format log isn't added to if its runs can't be read, though its fr
   expect add(grown, ["a=1 2 0"]) fails frames.Damaged { .. }
 }
 
+test "an earlier build's log is read in full before it's added to, whatever its checksums say" {
+  turn = folders.wait_for_turn(".")
+  short = Chunk { ..chunks.pack([samples.Sample { time: 0, value: 0 }]), count: 240 }
+  written = [Series { labels: labels.parse("a=1"), chunks: [short] }]
+  extent = try append(turn, check(turn.folder, "log", none), written)
+  expect check(turn.folder, "log", Extent { ..extent, writes: 0 }) fails frames.Damaged { .. }
+}
+
 test "a log's writes are counted, with those of a build that didn't count them" {
   extent = add(add(none, ["a=1 1 0", "a=2 1 0"]), ["a=1 1 0"])
   expect extent.writes == 2
