@@ -135,6 +135,7 @@ fn read_batch(unit: times.Unit) -> List<Series> {
 fn write(folder: Path, unit: times.Unit) {
   // The store isn't touched unless every line was accepted.
   claim before store.open_or_create(_) { Batch.add_line never failed }
+  claim if succeeds { store.Writer.catch_up returned _ }
 
   // The input is read first, so that a slow sender doesn't keep other writers waiting.
   written = read_batch(unit)

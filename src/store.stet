@@ -37,6 +37,9 @@ pub fn open(path: Path) -> Writer {
 
 // Makes an empty store if there's none in the folder. Otherwise it changes nothing.
 pub fn open_or_create(path: Path) -> Writer {
+  claim before Manifest.save(_, _) { last manifest.load(_) returned none }
+  claim never uses files except [files.read, io.make_folders, folders.wait_for_turn, Writer.commit]
+
   io.make_folders(path)
   turn = folders.wait_for_turn(path)
   if manifest.load(turn.folder) is some(found) { return Writer { turn, manifest: found } }
@@ -72,9 +75,16 @@ fn remove_unfinished_saves(turn: Turn) {
 pub fn Writer.write(edit self, written: [Series]) {
   claim if succeeds { Manifest.save returned _ }
   claim if succeeds and not written.is_empty() { Writer.append returned _ }
+  claim before Manifest.save(saved, _) {
+    saved == old @manifest or (last log.append returned extent and saved.log == extent)
+  }
 
   // If there are samples, nothing is changed until the log has been found sound. Even a leftover
   // stays, since it may be the only sound copy of the log's samples.
+  claim before log.check(_, name, extent) {
+    name == (old @manifest).log_name() and extent == old @manifest.log
+  }
+
   claim before Writer.clear_leftovers(_) { written.is_empty() or log.check returned _ }
   claim before Manifest.save(_, _) { written.is_empty() or log.check returned _ }
   claim never uses files except [files.read, Writer.clear_leftovers, Writer.append, Writer.commit]
