@@ -233,10 +233,6 @@ fn is_damaged(folder: Folder, listed: Manifest) -> Bool {
 fn read_in_full(folder: Folder, listed: Manifest) {
   opened = Snapshot.open(folder, listed, Query {})
   for (file, summary) in opened.blocks { block.check_index(file, summary) }
-
-  // A scan starts with the log's size, by which a folder could pass for a log that's been cut.
-  if opened.log is some((file, _)) { _ = file.read_exact(0, 1) }
-
   _ = opened.scan((_, _) => {})
 }
 
