@@ -1,10 +1,7 @@
 # Notes
 
 ## Open questions about the spec
-- What should `write` do with a time in `us` or `ns` that isn't a whole millisecond? For now it's a
-  bad line, because of rules 1 and 4: a rounded time wouldn't come back exactly, and of two moments
-  in one millisecond, one would silently replace the other. So an agent that really stamps finer
-  times still has to round them itself. Rounding in `write` would need an exception to those rules.
+None.
 
 ## Rules that must always hold
 1. Every sample that was accepted comes back exactly, however large the jump from the one before.
@@ -18,7 +15,8 @@
 7. No part of a cut-off line is ever stored.
 8. `discard` never removes a sound file, and every sample in the other files stays.
 9. Nothing is discarded unasked, and nothing expires by itself.
-10. A newer build reads every older store. An older build needn't read a newer one.
+10. A newer build reads every older store, with the one limit that README.md gives. An older build
+    needn't read a newer one.
 11. In a summary, each sample that the same query would print counts in exactly one line, and no
     other sample counts, however the store is sealed or merged.
 12. Every figure printed is exact, apart from the mean's one rounding. None is wrapped, capped, or

@@ -113,6 +113,10 @@ again.** It prints the span to send again, as in `discarded 2.block from=0 to=72
 is never discarded, and nor is one that can't be read. Once the damaged files are gone, every
 command works, and the next write catches up on merges.
 
+Stores that earlier builds wrote are still read, with one limit. If such a build's last merge was
+killed, the store may be refused because "the manifest doesn't account for" a block. Move the named
+block away, and it works again, with all of its samples.
+
 ## What's proved
 The proofs are of single steps. That data gets from one step to the next, and into a file and back,
 is only tested. So is reading labels, values, conditions and options, and printing lines.
