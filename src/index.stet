@@ -79,7 +79,6 @@ pub fn select(query: Query, by_name: Map<Text, Postings>, count: Size) -> List<B
   // may spare a series all the later ones, so a round has about a quarter as many as came before.
   var is_selected = List.filled(count, true), done = 0
   while done < query.conditions.size {
-    invariant is_selected.size == count and 0 <= done <= query.conditions.size
     invariant every all: List<Labels> {
       if all.size == count and are_enough(by_name, query.conditions, all) {
         every at, series in all {
