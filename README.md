@@ -1,9 +1,9 @@
 # metrics
 
 A store for whole-number measurements, kept in a folder. Fresh samples go to a log, bit-packed in
-chunks that record only how the time step and the value changed. At least every two hours of samples,
-the log is sealed into a block with its own label index, and neighboring blocks are merged into
-longer ones.
+chunks that record only how the time step and the value changed. At least every two hours of
+samples, the log is sealed into a block with its own label index, and neighboring blocks are merged
+into longer ones.
 
 ## Running it
     stet build
