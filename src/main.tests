@@ -6,6 +6,7 @@ import server/scenarios {
 import file_details
 import sim
 import ./chunks
+import ./end_to_end/disk { Harm, all_files, at_each_damaged_byte, files_in, put_files }
 
 fn with_tool(scene: fn()) { scenarios.run(main, autostart: false, scene) }
 
@@ -693,17 +694,11 @@ test "damage to any byte of any file is reported" with scenarios {
   with_tool(() => {
     fill_store()
     answer = output(query_of_every_byte)
-    whole = read_file_bytes(file) else panic("{file} is missing")
-    for at in 0..whole.size {
-      var flipped = copy whole
-      flipped[at] ^= u8(1) << (at % 8)
-      for damaged in [flipped, copy whole[..at]] {
-        write_file(file, damaged)
-        result = run_command(query_of_every_byte)
-        expect result.exit_code == 3 and result.stderr == "metrics: {file} is damaged\n"
-        expect answer.starts_with(result.stdout)
-      }
-    }
+    at_each_damaged_byte(file, () => {
+      result = run_command(query_of_every_byte)
+      expect result.exit_code == 3 and result.stderr == "metrics: {file} is damaged\n"
+      expect answer.starts_with(result.stdout)
+    })
   })
 }
 
@@ -714,24 +709,20 @@ test "a seal or a merge doesn't turn damage into samples, or drop what's damaged
   with_tool(() => {
     fill_store()
     answer = output(query_of_every_byte)
-    files = main_host().edit_disk(disk => copy disk.files)
-    whole = read_file_bytes(file) else panic("{file} is missing")
-    for at in 0..whole.size {
-      main_host().edit_disk(disk => disk.files = files)
-      var flipped = copy whole
-      flipped[at] ^= u8(1) << (at % 8)
-      write_file(file, flipped)
+    sound = all_files()[file]
+    at_each_damaged_byte(file, () => {
+      damaged = all_files()[file]
       result = run_command(command)
 
       // A merge doesn't read a block's postings, but makes new ones from its entries.
       if command != "merge db" or result.exit_code != 0 {
         expect result == refusal(3, "{file} is damaged")
-        expect read_file_bytes(file) == flipped
-        write_file(file, whole)
+        expect read_file_bytes(file) == damaged
+        write_file(file, sound)
       }
 
       expect output(query_of_every_byte) == answer
-    }
+    })
   })
 }
 
@@ -842,10 +833,10 @@ test "any manifest from before a seal or a merge is refused, and no file is touc
     if listed_blocks() == older_blocks { run_all([Action.write, :seal]) }
 
     write_file("db/manifest", older)
-    files = main_host().edit_disk(disk => copy disk.files)
+    files = all_files()
     for action in Action.all {
       result = run_command(action.arguments, input: action.input)
-      expect main_host().edit_disk(disk => copy disk.files) == files
+      expect all_files() == files
       expect result.exit_code == 3 and result.stdout == ""
       expect result.stderr.starts_with("metrics: the manifest doesn't account for ")
     }
@@ -911,20 +902,6 @@ test "a backup that's restored during a merge keeps its samples" with scenarios 
     expect output("query db.old") == "id=1 0 1\nid=1 5 1\n"
     expect result == CommandResult {}
   })
-}
-
-fn files_in(folder: Str) -> Map<Text, List<u8>> {
-  var found = Map<Text, List<u8>>()
-  for path, contents in all_files() {
-    if path.strip_prefix("{folder}/") is some(name) { found[name] = contents }
-  }
-
-  found
-}
-
-fn put_files(folder: Str, files: Map<Text, List<u8>>) {
-  for name, _ in files_in(folder) { remove_file("{folder}/{name}") }
-  for name, contents in files { write_file("{folder}/{name}", contents) }
 }
 
 fn point_link(link: Path, target: Path) {
@@ -1111,8 +1088,6 @@ fn not_damaged() -> CommandResult { refusal(2, "that file isn't damaged, so it w
 
 fn not_listed() -> CommandResult { refusal(2, "status lists no block or log of that name") }
 
-fn all_files() -> Map<Text, List<u8>> { main_host().edit_disk(disk => copy disk.files) }
-
 test "a damaged block or log is discarded, and its span is printed" with scenarios {
   with_tool(() => {
     write_lines("host=a 0 5\nhost=b 7200000 6\n")
@@ -1140,17 +1115,9 @@ test "damage to any byte of a block or the log is enough to discard it" with sce
   with_tool(() => {
     fill_store()
     write_lines("host=b 2 3\n")
-    files = all_files()
-    whole = files["db/{name}"]
-    for at in 0..whole.size {
-      var flipped = copy whole
-      flipped[at] ^= u8(1) << (at % 8)
-      for damaged in [flipped, copy whole[..at]] {
-        main_host().edit_disk(disk => disk.files = files)
-        write_file("db/{name}", damaged)
-        expect output("discard db {name}") == "discarded {name} {span}\n"
-      }
-    }
+    at_each_damaged_byte("db/{name}", () => {
+      expect output("discard db {name}") == "discarded {name} {span}\n"
+    })
   })
 }
 
@@ -1317,23 +1284,9 @@ test "the write after a discard catches up on the merges that were held up" with
   })
 }
 
-type Harm = unharmed | flipped(u16) | cut(u16) | removed
-
 // One write, which ends up in a file of its own. `turn` says when that file is discarded.
 data Fate { rows: Rows, harm: Harm, turn: Few }
 type Fates = List<Fate> where it.size <= 3
-
-fn Harm.apply(self, path: Str) {
-  var contents = copy all_files()[path]
-  match self {
-    :unharmed => return
-    :flipped(bit) => contents[Int(bit / 8) % contents.size] ^= u8(1) << (bit % 8)
-    :cut(size) => contents.truncate(Int(size) % contents.size)
-    :removed => return remove_file(path)
-  }
-
-  write_file(path, contents)
-}
 
 test "discards in any order lose exactly the damaged files' samples" (fates: Fates) with scenarios {
   set_time_limit(120s)
@@ -1587,13 +1540,10 @@ test "a summary that meets damage at any byte prints no figure" with scenarios {
   grouping = each(Grouping.each_series, :together)
   with_tool(() => {
     fill_store()
-    whole = all_files()[file]
-    for at in 0..whole.size {
-      write_file(file, whole)
-      Harm.flipped(u16(8 * at + at % 8)).apply(file)
+    at_each_damaged_byte(file, () => {
       expect run_command("summarize db sum host!=x pod!=x {grouping.arguments}")
         == refusal(3, "{file} is damaged")
-    }
+    })
   })
 }
 
