@@ -6,7 +6,9 @@ import server/scenarios {
 import file_details
 import sim
 import ./chunks
-import ./end_to_end/disk { Harm, all_files, at_each_damaged_byte, files_in, put_files }
+import ./end_to_end/disk {
+  Harm, all_files, at_each_damaged_byte, files_in, put_files, remove_everything,
+}
 
 fn with_tool(scene: fn()) { scenarios.run(main, autostart: false, scene) }
 
@@ -864,44 +866,45 @@ fn move(from: Path, to: Path) {
   main_host().run_function(() => io.rename(from, to) catch e { panic("{e}") })
 }
 
-// Calls `meanwhile` just before the command's file operation of this number, if it gets that far.
-fn run_interrupted(
-  command: Str,
-  input: Str,
-  operation: Int,
-  meanwhile: concurrent fn(),
-) -> CommandResult? {
-  (result, interruption) = sim.pause_at_file_operation(
-    operation,
-    1m,
-    () => run_command(command, input: input),
-    _ => meanwhile(),
-  )
+// Calls `attempt` on an empty disk with 1, 2, 3 and so on, as the number of the file operation to
+// interrupt. It returns false if its command ended before that one, so none is left out.
+fn at_each_file_operation(attempt: fn(Int) -> Bool) {
+  var operation = 1
+  loop {
+    remove_everything()
+    if not attempt(operation) { break }
+    operation += 1
+  }
 
+  expect operation > 10  // So the command was really interrupted.
+}
+
+// Calls `meanwhile` just before the command's file operation of this number. Returns none if the
+// command doesn't get that far.
+fn run_interrupted(command: Str, operation: Int, meanwhile: concurrent fn()) -> CommandResult? {
+  (result, interruption) =
+    sim.pause_at_file_operation(operation, 1m, () => run_command(command), _ => meanwhile())
   if interruption is none { none } else { result }
 }
 
 test "a backup that's restored during a merge keeps its samples" with scenarios {
   set_time_limit(120s)
-  operation = each(1..=100)
-  with_tool(() => {
+  with_tool(() => at_each_file_operation(operation => {
     for (folder, time) in [("backup", 0), ("db", 0), ("db", 5)] {
       expect output("write {folder}", "id=1 {time} 1\n") == "" and output("seal {folder}") == ""
     }
 
-    result = run_interrupted("merge db", "", operation, () => {
+    result = run_interrupted("merge db", operation, () => {
       move("db", "db.old")
       move("backup", "db")
       write_lines("host=a 9 9\n")
-    })
-
-    if operation == 100 { expect result is none }  // So no operation was left out.
-    if result is none { return }
+    }) else return false
 
     expect output("query db") == "host=a 9 9\nid=1 0 1\n"
     expect output("query db.old") == "id=1 0 1\nid=1 5 1\n"
     expect result == CommandResult {}
-  })
+    true
+  }))
 }
 
 fn point_link(link: Path, target: Path) {
@@ -957,10 +960,8 @@ test "whenever another store takes its place, a command changes just one, in its
     a = try_undisturbed(command, input, "zone=a 0 0\n")
     b = try_undisturbed(command, input, "zone=b 0 0\n")
     expect a.result.exit_code == 0 and a.result == b.result
-    move("db", "a")
 
-    var operation = 1
-    loop {
+    at_each_file_operation(operation => {
       put_files("a", a.before)
       put_files("b", b.before)
       turn_in_b = hold_turn("b")
@@ -979,7 +980,7 @@ test "whenever another store takes its place, a command changes just one, in its
         },
       )
 
-      if interruption is none { break }
+      if interruption is none { return false }
 
       // One that's still running hadn't chosen its store, and is waiting for its turn in `b`.
       has_chosen_a = process.exit_code() is not none
@@ -989,10 +990,8 @@ test "whenever another store takes its place, a command changes just one, in its
       switch.leave("b")
       expect (files_in("a"), files_in("b"))
         == if has_chosen_a { (a.after, b.before) } else { (a.before, b.after) }
-      operation += 1
-    }
-
-    expect operation > 10  // So the command was really interrupted.
+      true
+    })
   })
 }
 
@@ -1014,22 +1013,25 @@ test "a writer that's waiting when its store is replaced doesn't jump the other'
   })
 }
 
-test "a query reads one store, whenever another takes its place" with scenarios {
-  operation = each(1..=40)
-  with_tool(() => {
-    for (folder, value) in [("db", 1), ("other", 2)] {
-      expect output("write {folder}", "a=1 0 {value}\na=1 7200000 {value}\n") == ""
-    }
+// Makes `db` and `other`, each with a 2.block of the same shape, but with different values.
+fn write_twin_stores() {
+  for (folder, value) in [("db", 1), ("other", 2)] {
+    expect output("write {folder}", "a=1 0 {value}\na=1 7200000 {value}\n") == ""
+  }
+}
 
+test "a query reads one store, whenever another takes its place" with scenarios {
+  with_tool(() => at_each_file_operation(operation => {
+    write_twin_stores()
     answers = [output("query db"), output("query other")]
-    interrupted = run_interrupted("query db", "", operation, () => {
+    result = run_interrupted("query db", operation, () => {
       move("db", "db.old")
       move("other", "db")
-    })
+    }) else return false
 
-    if operation == 40 { expect interrupted is none }  // So no operation was left out.
-    if interrupted is some(result) { expect result.exit_code == 0 and answers.has(result.stdout) }
-  })
+    expect result.exit_code == 0 and answers.has(result.stdout)
+    true
+  }))
 }
 
 // Moves one of the store's files to a subfolder, and leaves a link to it.
@@ -1063,23 +1065,19 @@ test "a link to a file below the folder is read, but nothing is changed through 
 
 test "a sound block that's behind a link isn't discarded, whenever its store is moved"
     with scenarios {
-  operation = each(1..=60)
   is_replaced = each(false, true)
-  with_tool(() => {
-    for (folder, value) in [("db", 1), ("other", 2)] {
-      expect output("write {folder}", "a=1 0 {value}\na=1 7200000 {value}\n") == ""
-    }
-
+  with_tool(() => at_each_file_operation(operation => {
+    write_twin_stores()
     link_back("2.block")
     answer = output("query db")
-    interrupted = run_interrupted("discard db 2.block", "", operation, () => {
+    _ = run_interrupted("discard db 2.block", operation, () => {
       move("db", "db.old")
       if is_replaced { move("other", "db") }
-    })
+    }) else return false
 
-    if operation == 60 { expect interrupted is none }  // So no operation was left out.
-    if interrupted is not none { expect output("query db.old") == answer }
-  })
+    expect output("query db.old") == answer
+    true
+  }))
 }
 
 // ## Discarding

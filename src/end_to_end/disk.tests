@@ -1,4 +1,5 @@
 // Helpers that look at the simulated machine's files, put them back and damage them.
+import io
 import server/scenarios { main_host, remove_file, write_file }
 
 // Returns the contents of each file by its path, such as db/manifest.
@@ -18,6 +19,15 @@ pub fn files_in(folder: Str) -> Map<Text, List<u8>> {
 pub fn put_files(folder: Str, files: Map<Text, List<u8>>) {
   for name, _ in files_in(folder) { remove_file("{folder}/{name}") }
   for name, contents in files { write_file("{folder}/{name}", contents) }
+}
+
+pub fn remove_everything() {
+  main_host().run_function(() => {
+    names = io.list_names(".") catch e { panic("{e}") }
+    for name in names {
+      io.remove_tree("./{name}") catch e { panic("{e}") }
+    }
+  })
 }
 
 // The bit that's flipped, and the size that's left by a cut, wrap around at the file's end.
