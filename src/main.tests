@@ -612,17 +612,38 @@ fn fill_store() {
   write_lines("host=a 0 3\nhost=a 1 3\n")
 }
 
+// Commands to try on the store that `fill_store` makes.
 table Action       | arguments: Str | input: Str = "" {
   write            | "write db"     | "host=a 1 4\nhost=b 2 4\n"
   write_and_upkeep | "write db"     | "host=a 1 5\nhost=c 7200000 5\n"
   seal             | "seal db"
   merge            | "merge db"
   query            | "query db"
+  query_after_zero | "query db --from 1"
+  summarize        | "summarize db sum --by ''"
+  discard_block    | "discard db 2.block"
+  discard_log      | "discard db 7.log"
+}
+
+const writers = [Action.write, :write_and_upkeep, :seal, :merge]
+const writers_and_query = [Action.write, :write_and_upkeep, :seal, :merge, :query]
+
+fn Action.run(self) -> CommandResult { run_command(@arguments, input: @input) }
+
+// Expects the two to act as if one ran after the other, as far as the commands in `reads` show.
+fn check_at_once(first: Action, second: Action, reads: [Text]) {
+  check_concurrent(
+    first.arguments,
+    second.arguments,
+    reads: reads,
+    first_input: first.input,
+    second_input: second.input,
+  )
 }
 
 test "whatever fails, a command happens whole or not at all" with scenarios {
   set_time_limit(120s)
-  action = each(Action.write, :write_and_upkeep, :seal, :merge)
+  action = each(writers)
   with_tool(() => {
     fill_store()
     check_all_or_nothing(action.arguments, input: action.input, reads: ["query db"])
@@ -648,9 +669,7 @@ test "what interrupted commands leave is never taken for a sign of an old manife
   with_tool(() => {
     fill_store()
     simulate(() => {
-      for action in [Action.seal, :write, :merge, :seal] {
-        _ = run_command(action.arguments, input: action.input)
-      }
+      for action in [Action.seal, :write, :merge, :seal] { _ = action.run() }
     })
 
     main_host().power_loss()
@@ -661,17 +680,11 @@ test "what interrupted commands leave is never taken for a sign of an old manife
 
 test "two commands at once act as if one ran after the other" with scenarios {
   set_time_limit(120s)
-  first = each(Action.all)
-  second = each(Action.all)
+  first = each(writers_and_query)
+  second = each(writers_and_query)
   with_tool(() => {
     fill_store()
-    check_concurrent(
-      first.arguments,
-      second.arguments,
-      reads: ["query db"],
-      first_input: first.input,
-      second_input: second.input,
-    )
+    check_at_once(first, second, reads: ["query db"])
   })
 }
 
@@ -813,7 +826,8 @@ test "a manifest that's restored alone doesn't cost the blocks made since" with 
   })
 }
 
-type Actions = List<Action> where it.size <= 8
+type WriterOrQuery = Action where writers_and_query.has(it)
+type Actions = List<WriterOrQuery> where it.size <= 8
 
 fn run_all(actions: [Action]) {
   for action in actions { _ = output(action.arguments, action.input) }
@@ -837,7 +851,7 @@ test "any manifest from before a seal or a merge is refused, and no file is touc
     write_file("db/manifest", older)
     files = all_files()
     for action in Action.all {
-      result = run_command(action.arguments, input: action.input)
+      result = action.run()
       expect all_files() == files
       expect result.exit_code == 3 and result.stdout == ""
       expect result.stderr.starts_with("metrics: the manifest doesn't account for ")
@@ -923,15 +937,15 @@ fn hold_turn(folder: Path) -> io.Lock {
 data Effect { before: Map<Text, List<u8>>, result: CommandResult, after: Map<Text, List<u8>> }
 
 // Fills `db` with a store that has leftovers to clear away, and tries the command on it.
-fn try_undisturbed(command: Str, input: Str, first_lines: Str) -> Effect {
+fn try_undisturbed(action: Action, first_lines: Str) -> Effect {
   put_files("db", Map())
   write_lines(first_lines)
   fill_store()
   for name in ["1.log", ".8.block.03cf9bd7859cad96.saving~"] { write_file("db/{name}", "left") }
-  if command.starts_with("discard") { write_file("db/2.block", "junk") }
+  if action is :discard_block { write_file("db/2.block", "junk") }
 
   before = files_in("db")
-  Effect { before, result: run_command(command, input: input), after: files_in("db") }
+  Effect { before, result: action.run(), after: files_in("db") }
 }
 
 // How `db` comes to lead to one folder, and then to another.
@@ -948,17 +962,11 @@ fn Switch.leave(self, folder: Path) {
 test "whenever another store takes its place, a command changes just one, in its turn there"
     with scenarios {
   set_time_limit(120s)
-  (command, input) = each(
-    (Action.write.arguments, Action.write.input),
-    (Action.write_and_upkeep.arguments, Action.write_and_upkeep.input),
-    ("seal db", ""),
-    ("merge db", ""),
-    ("discard db 2.block", ""),
-  )
+  action = each(Action.write, :write_and_upkeep, :seal, :merge, :discard_block)
   switch = each(Switch.all)
   with_tool(() => {
-    a = try_undisturbed(command, input, "zone=a 0 0\n")
-    b = try_undisturbed(command, input, "zone=b 0 0\n")
+    a = try_undisturbed(action, "zone=a 0 0\n")
+    b = try_undisturbed(action, "zone=b 0 0\n")
     expect a.result.exit_code == 0 and a.result == b.result
 
     at_each_file_operation(operation => {
@@ -970,7 +978,7 @@ test "whenever another store takes its place, a command changes just one, in its
         operation,
         1m,
         () => {
-          started = start_command(command, piped_input: input.bytes)
+          started = start_command(action.arguments, piped_input: action.input.bytes)
           _ = started.wait_for_exit(3s)
           started
         },
@@ -1243,24 +1251,14 @@ test "a discard keeps a crash's leftover, which may be the only sound copy" with
 
 test "a discard and another command at once act as if one ran after the other" with scenarios {
   set_time_limit(120s)
-  name = each("2.block", "7.log")
-  discard = ("discard db {name}", "")
-  other = each(
-    (Action.write_and_upkeep.arguments, Action.write_and_upkeep.input),
-    ("query db --from 1", ""),
-    ("discard db 2.block", ""),
-  )
+  discard = each(Action.discard_block, :discard_log)
+  other = each(Action.write_and_upkeep, :query_after_zero, :discard_block)
   (first, second) = each((discard, other), (other, discard))
   with_tool(() => {
     fill_store()
-    for damaged in ["2.block", name] { write_file("db/{damaged}", "junk") }
-    check_concurrent(
-      first.0,
-      second.0,
-      reads: ["status db", "query db"],
-      first_input: first.1,
-      second_input: second.1,
-    )
+    write_file("db/2.block", "junk")
+    if discard is :discard_log { write_file("db/7.log", "junk") }
+    check_at_once(first, second, reads: ["status db", "query db"])
   })
 }
 
@@ -1547,19 +1545,11 @@ test "a summary that meets damage at any byte prints no figure" with scenarios {
 
 test "a summary and a writer at once act as if one ran after the other" with scenarios {
   set_time_limit(120s)
-  action = each(Action.write, :write_and_upkeep, :seal, :merge)
-  summary = ("summarize db sum --by ''", "")
-  writer = (action.arguments, action.input)
-  (first, second) = each((summary, writer), (writer, summary))
+  writer = each(writers)
+  (first, second) = each((Action.summarize, writer), (writer, Action.summarize))
   with_tool(() => {
     fill_store()
-    check_concurrent(
-      first.0,
-      second.0,
-      reads: ["query db"],
-      first_input: first.1,
-      second_input: second.1,
-    )
+    check_at_once(first, second, reads: ["query db"])
   })
 }
 
