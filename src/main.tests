@@ -1,36 +1,20 @@
 // These tests run the real main on a simulated machine.
+import file_details
+import sim
 import server/scenarios {
   CommandResult, check_all_or_nothing, check_concurrent, main_host, read_file, read_file_bytes,
   remove_file, run_command, start_command, write_file,
 }
-import file_details
-import sim
 import ./chunks
+import ./end_to_end/commands {
+  Action, check_at_once, fill_store, listed_blocks, not_damaged, output, refusal, status, write_in,
+  write_lines, writers, writers_and_query,
+}
 import ./end_to_end/disk {
   Harm, all_files, at_each_damaged_byte, files_in, put_files, remove_everything,
 }
 
 fn with_tool(scene: fn()) { scenarios.run(main, autostart: false, scene) }
-
-// Runs a command that has to succeed with no complaint, and returns what it prints.
-fn output(command: Str, input: Str = "") -> Text {
-  result = run_command(command, input: input)
-  expect result.exit_code == 0 and result.stderr == ""
-  result.stdout
-}
-
-fn write_lines(lines: Str) { expect output("write db", lines) == "" }
-
-// Returns the lines of `status` without the files' sizes.
-fn status() -> List<Text> {
-  output("status db").lines().map(line => {
-    line.words().filter(word => not word.starts_with("bytes=")).join(" ")
-  })
-}
-
-fn refusal(exit_code: Int, message: Str) -> CommandResult {
-  CommandResult { exit_code, stderr: "metrics: {message}\n" }
-}
 
 test "a query gives the matching samples, by series and then by time" with scenarios {
   with_tool(() => {
@@ -275,8 +259,6 @@ test "a store that a write has made survives a power cut, however it's named" wi
 }
 
 // ## Units of time
-
-fn write_in(unit: Str, lines: Str) { expect output("write db --unit {unit}", lines) == "" }
 
 test "each write has its own unit, and other commands keep to milliseconds" with scenarios {
   with_tool(() => {
@@ -602,45 +584,6 @@ fn check_around_edge(history: [Line]) {
 
 // ## Crashes, races and damage
 
-// Makes three blocks and a log, so that one more seal also makes a merge fall due.
-fn fill_store() {
-  for turn in 0..3 {
-    write_lines("host=a 0 {turn}\npod=p{turn} {turn} 1\n")
-    expect output("seal db") == ""
-  }
-
-  write_lines("host=a 0 3\nhost=a 1 3\n")
-}
-
-// Commands to try on the store that `fill_store` makes.
-table Action       | arguments: Str | input: Str = "" {
-  write            | "write db"     | "host=a 1 4\nhost=b 2 4\n"
-  write_and_upkeep | "write db"     | "host=a 1 5\nhost=c 7200000 5\n"
-  seal             | "seal db"
-  merge            | "merge db"
-  query            | "query db"
-  query_after_zero | "query db --from 1"
-  summarize        | "summarize db sum --by ''"
-  discard_block    | "discard db 2.block"
-  discard_log      | "discard db 7.log"
-}
-
-const writers = [Action.write, :write_and_upkeep, :seal, :merge]
-const writers_and_query = [Action.write, :write_and_upkeep, :seal, :merge, :query]
-
-fn Action.run(self) -> CommandResult { run_command(@arguments, input: @input) }
-
-// Expects the two to act as if one ran after the other, as far as the commands in `reads` show.
-fn check_at_once(first: Action, second: Action, reads: [Text]) {
-  check_concurrent(
-    first.arguments,
-    second.arguments,
-    reads: reads,
-    first_input: first.input,
-    second_input: second.input,
-  )
-}
-
 test "whatever fails, a command happens whole or not at all" with scenarios {
   set_time_limit(120s)
   action = each(writers)
@@ -832,8 +775,6 @@ type Actions = List<WriterOrQuery> where it.size <= 8
 fn run_all(actions: [Action]) {
   for action in actions { _ = output(action.arguments, action.input) }
 }
-
-fn listed_blocks() -> List<Text> { status().filter(line => line.contains(".block")) }
 
 test "any manifest from before a seal or a merge is refused, and no file is touched" (
   earlier: Actions,
@@ -1089,8 +1030,6 @@ test "a sound block that's behind a link isn't discarded, whenever its store is 
 }
 
 // ## Discarding
-
-fn not_damaged() -> CommandResult { refusal(2, "that file isn't damaged, so it was kept") }
 
 fn not_listed() -> CommandResult { refusal(2, "status lists no block or log of that name") }
 
