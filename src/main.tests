@@ -13,66 +13,12 @@ import ./end_to_end/commands {
 import ./end_to_end/disk {
   Harm, all_files, at_each_damaged_byte, files_in, put_files, remove_everything,
 }
-
-fn with_tool(scene: fn()) { scenarios.run(main, autostart: false, scene) }
-
-test "a query gives the matching samples, by series and then by time" with scenarios {
-  with_tool(() => {
-    write_lines("region=us,host=b 20 4\nhost=a,region=eu 30 3\nregion=eu,host=a 10 1\n")
-    write_lines("region=eu,host=a 20 2\n")
-    expect output("query db")
-      == "host=a,region=eu 10 1\nhost=a,region=eu 20 2\nhost=a,region=eu 30 3\n"
-        + "host=b,region=us 20 4\n"
-    expect output("query db region=eu --from 20 --to 20") == "host=a,region=eu 20 2\n"
-    expect output("query db host!=a --from -5") == "host=b,region=us 20 4\n"
-    expect output("query db host=c") == ""
-  })
+import ./end_to_end/query_model {
+  Few, Filter, Line, Rounds, Row, Rows, Time, Upkeep, burst_lines, check_everything, model_answer,
+  write_bursts, write_to_both,
 }
 
-test "the value written last wins" with scenarios {
-  with_tool(() => {
-    write_lines("a=1 1 1\na=1 2 2\na=1 2 3\n")
-    write_lines("a=1 1 4\n")
-    expect output("query db") == "a=1 1 4\na=1 2 3\n"
-  })
-}
-
-test "a series is one series across blocks and the log, and the newest value wins" with scenarios {
-  with_tool(() => {
-    write_lines("a=1,b=2 1 1\na=1,b=2 2 1\na=1,b=2 3 1\ngone=1 1 1\n")
-    expect output("seal db") == ""
-    write_lines("b=2,a=1 2 2\nb=2,a=1 3 2\n")
-    expect output("seal db") == ""
-    write_lines("b=2,a=1 3 3\na=0 0 0\n")
-    expect output("query db") == "a=0 0 0\na=1,b=2 1 1\na=1,b=2 2 2\na=1,b=2 3 3\ngone=1 1 1\n"
-    expect read_file_bytes("db/1.log") is none
-  })
-}
-
-test "a query or a summary opens only the blocks and chunks that could match" with scenarios {
-  with_tool(() => {
-    for start in [0, 1000] {
-      write_lines(
-        List.filled_by(1000, i => "host=a {start + i} 0\nhost=b {start + i} 0\n").join("")
-      )
-      expect output("seal db") == ""
-    }
-
-    write_lines("host=a 2000 0\nhost=b 2000 0\n")
-    opened = [
-      ("", "blocks=2 chunks=22"),
-      ("host=a", "blocks=2 chunks=11"),
-      ("host=a --from 240 --to 479", "blocks=1 chunks=1"),
-      ("host=a --from 999 --to 1000", "blocks=2 chunks=2"),
-      ("--from 2000", "blocks=0 chunks=2"),
-      ("host=c", "blocks=2 chunks=0"),
-    ]
-    for (query, counts) in opened {
-      expect run_command("query db --stats {query}").stderr == "opened {counts}\n"
-      expect run_command("summarize db increase --stats {query}").stderr == "opened {counts}\n"
-    }
-  })
-}
+pub fn with_tool(scene: fn()) { scenarios.run(main, autostart: false, scene) }
 
 test "the log is sealed when it spans two hours" with scenarios {
   with_tool(() => {
@@ -336,134 +282,6 @@ test "only write takes a unit, and its help lists them" with scenarios {
 
 // ## A plain model
 
-// The rows are in the order that a query prints them. An empty cell is a label that's missing.
-table Source | spelling: Str        | printed: Str        | host: Str | region: Str {
-  a          | "host=a"             | "host=a"            | "a"       | ""
-  a_eu       | "host=a,region=eu"   | "host=a,region=eu"  | "a"       | "eu"
-  eu_a       | `region=eu,host="a"` | "host=a,region=eu"  | "a"       | "eu"
-  ab_us      | "region=us,host=ab"  | "host=ab,region=us" | "ab"      | "us"
-  eu         | "region=eu"          | "region=eu"         | ""        | "eu"
-}
-
-table Filter   | arguments: Str {
-  everything   | ""
-  host_a       | "host=a"
-  not_eu       | "region!=eu"
-  no_host      | "host="
-  like_a_in_eu | "'host~a*' region=eu"
-  not_one_char | "'host!~?'"
-}
-
-fn Filter.accepts(self, source: Source) -> Bool {
-  match self {
-    :everything => true
-    :host_a => source.host == "a"
-    :not_eu => source.region != "eu"
-    :no_host => source.host == ""
-    :like_a_in_eu => source.host.starts_with("a") and source.region == "eu"
-    :not_one_char => source.host.size != 1
-  }
-}
-
-// There are few times, so that they often repeat. The hours make seals and merges fall due.
-type Time = least | millisecond(Few) | hour(Few) | greatest
-type Few = Int where -2 <= it <= 2
-
-fn Time.ms(self) -> Int {
-  match self {
-    :least => Int.min_value()
-    :millisecond(n) => n
-    :hour(n) => n * 3_600_000
-    :greatest => Int.max_value()
-  }
-}
-
-data Row { source: Source, time: Time, value: Int }
-
-type Rows = List<Row> where it.size <= 6
-
-type Step =
-  | write(Rows)
-  | write_in(times.Unit, Rows)
-  | write_and_seal(Row)
-  | merge
-  | query(Filter, Time, Time)
-
-type Steps = List<Step> where it.size <= 24
-
-data Line { source: Source, time: Int, value: Int }
-
-fn Row.line(self) -> Line { Line { source: @source, time: @time.ms(), value: @value } }
-
-// The model is every line that has been written, in order.
-fn model_answer(history: [Line], filter: Filter, from: Int, to: Int) -> Text {
-  var latest = Map<(Text, Int), Int>()
-  for line in history {
-    if filter.accepts(line.source) and from <= line.time <= to {
-      latest[(line.source.printed, line.time)] = line.value
-    }
-  }
-
-  latest.keys().sorted().map(key => "{key.0} {key.1} {latest[key]}\n").join("")
-}
-
-fn write_to_both(edit history: List<Line>, lines: [Line]) {
-  write_lines(lines.map(line => "{line.source.spelling} {line.time} {line.value}\n").join(""))
-  history.extend(lines)
-}
-
-// A sender that counts in seconds can only name whole ones.
-fn write_to_both_in(edit history: List<Line>, unit: times.Unit, rows: [Row]) {
-  var input = ""
-  for row in rows {
-    ms = row.time.ms()
-    (stamp, time) = match unit {
-      :s => ("{ms / 1000}", ms / 1000 * 1000)
-      :ms => ("{ms}", ms)
-      :us => ("{ms}000", ms)
-      :ns => ("{ms}000000", ms)
-    }
-
-    input.add("{row.source.spelling} {stamp} {row.value}\n")
-    history.push(Line { ..row.line(), time })
-  }
-
-  write_in(unit.name, input)
-}
-
-// `a` and `b` are the ends of the query's span, in either order.
-fn check_query(history: [Line], filter: Filter, a: Int, b: Int) {
-  (from, to) = (min(a, b), max(a, b))
-  expect output("query db {filter.arguments} --from {from} --to {to}")
-    == model_answer(history, filter, from, to)
-}
-
-fn check_everything(history: [Line]) {
-  expect output("query db") == model_answer(history, :everything, Int.min_value(), Int.max_value())
-}
-
-test "every query agrees with a plain list of what was written" (steps: Steps) with scenarios {
-  set_time_limit(120s)
-  with_tool(() => {
-    var history = List<Line>()
-    write_lines("")
-    for step in steps {
-      match step {
-        :write(rows) => write_to_both(edit history, rows.map(row => row.line()))
-        :write_in(unit, rows) => write_to_both_in(edit history, unit, rows)
-        :write_and_seal(row) => {
-          write_to_both(edit history, [row.line()])
-          expect output("seal db") == ""
-        }
-        :merge => expect output("merge db") == ""
-        :query(filter, a, b) => check_query(history, filter, a.ms(), b.ms())
-      }
-
-      check_everything(history)
-    }
-  })
-}
-
 type Ending = lf | cr_lf | blank_line
 type Sent = List<(Row, Ending)> where it.size <= 3
 
@@ -493,93 +311,6 @@ test "input that's cut at any byte stores its whole lines, or nothing" (sent: Se
       check_everything(history)
     }
   })
-}
-
-// ## The model, on full chunks
-
-// A time near where a chunk starts, in a series that has a sample at each time from 0.
-data Edge { chunk: Few, offset: Few }
-
-fn Edge.ms(self) -> Int { @chunk * chunks.max_samples + @offset }
-
-// Samples of one series from one edge to another, which may go backward. A sparse burst has every
-// other time, so that a later one can fall between its samples.
-data Burst { is_other_series: Bool, from: Edge, to: Edge, is_sparse: Bool }
-
-// The values count up from `first_value`, so a stale sample can't pass for the one that replaced
-// it.
-fn burst_lines(source: Source, from: Int, to: Int, stride: Int, first_value: Int) -> List<Line> {
-  step = if to < from { -stride } else { stride }
-  List.filled_by((to - from) / step + 1, at => {
-    Line { source, time: from + at * step, value: first_value + at }
-  })
-}
-
-fn write_bursts(edit history: List<Line>, bursts: [Burst]) {
-  var lines = List<Line>()
-  for burst in bursts {
-    source = if burst.is_other_series { Source.eu } else { :a }
-    stride = if burst.is_sparse { 2 } else { 1 }
-    lines += burst_lines(source, burst.from.ms(), burst.to.ms(), stride, history.size + lines.size)
-  }
-
-  write_to_both(edit history, lines)
-}
-
-type Bursts = List<Burst> where 1 <= it.size <= 2
-type Upkeep = nothing | seal | seal_and_merge
-data Round { bursts: Bursts, upkeep: Upkeep, filter: Filter, from: Edge, to: Edge }
-type Rounds = List<Round> where 1 <= it.size <= 5
-
-fn Upkeep.run(self) {
-  if self is not :nothing { expect output("seal db") == "" }
-  if self is :seal_and_merge { expect output("merge db") == "" }
-}
-
-test "queries agree with the plain list when series fill chunks" (rounds: Rounds) with scenarios {
-  set_time_limit(120s)
-  with_tool(() => {
-    var history = List<Line>()
-    write_to_both(edit history, burst_lines(:a, 0, chunks.max_samples, 1, 0))
-    for round in rounds {
-      write_bursts(edit history, round.bursts)
-      check_query(history, round.filter, round.from.ms(), round.to.ms())
-      round.upkeep.run()
-      check_query(history, round.filter, round.from.ms(), round.to.ms())
-      check_everything(history)
-    }
-  })
-}
-
-test "late and repeated samples at a full chunk's edge survive a seal and a merge" with scenarios {
-  set_time_limit(120s)
-
-  // The first write fills two chunks exactly, with the even times of 0..=478 and of 480..=958.
-  (from, to) = each((478, 478), (479, 479), (480, 480), (481, 477), (-1, 0), (958, 959), (239, 719))
-  is_first_sealed = each(false, true)
-  with_tool(() => {
-    var history = List<Line>()
-    write_to_both(edit history, burst_lines(:a, 0, 958, 2, 0))
-    if is_first_sealed { expect output("seal db") == "" }
-    expect run_command("query db --stats --from 478 --to 480").stderr.ends_with(" chunks=2\n")
-
-    write_to_both(edit history, burst_lines(:a, from, to, 1, history.size))
-    check_around_edge(history)
-    for command in ["seal db", "merge db"] {
-      expect output(command) == ""
-      check_around_edge(history)
-    }
-
-    // The block holds no replaced sample, and only its last chunk is short.
-    count = Set.of(history.map(line => line.time)).size
-    [block] = status() else panic("expected one block")
-    expect block.ends_with(" chunks={count.ceil_div(240)} samples={count}")
-  })
-}
-
-fn check_around_edge(history: [Line]) {
-  check_everything(history)
-  for time in 477..=481 { check_query(history, :host_a, time, time) }
 }
 
 // ## Crashes, races and damage
