@@ -5,7 +5,6 @@ import server/scenarios {
   CommandResult, check_all_or_nothing, check_concurrent, main_host, read_file, read_file_bytes,
   remove_file, run_command, start_command, write_file,
 }
-import ./chunks
 import ./end_to_end/commands {
   Action, check_at_once, fill_store, listed_blocks, not_damaged, output, refusal, status, write_in,
   write_lines, writers, writers_and_query,
@@ -13,10 +12,9 @@ import ./end_to_end/commands {
 import ./end_to_end/disk {
   Harm, all_files, at_each_damaged_byte, files_in, put_files, remove_everything,
 }
-import ./end_to_end/query_model {
-  Few, Filter, Line, Rounds, Row, Rows, Time, Upkeep, burst_lines, check_everything, model_answer,
-  write_bursts, write_to_both,
-}
+import ./end_to_end/query_model { Few, Line, Row, Rows, check_everything, write_to_both }
+import ./end_to_end/summarizing { write_requests }
+import ./end_to_end/summary_model { Grouping }
 
 pub fn with_tool(scene: fn()) { scenarios.run(main, autostart: false, scene) }
 
@@ -1104,92 +1102,6 @@ test "a write with no samples doesn't need the log" with scenarios {
 
 // ## Summaries
 
-// Makes 2.block, and a log that replaces one of its values.
-fn write_requests() {
-  first = """
-    m=req,host=a,region=eu 0 100
-    m=req,host=a,region=eu 1800000 160
-    m=req,host=a,region=eu 3600000 999
-    m=req,host=a,region=eu 7200000 30
-    m=req,host=b 0 7
-    m=req,host=b 3600000 10
-    m=req,host=c,region=eu 1800000 5
-    m=req,host=c,region=eu 3599999 12
-    m=temp,host=a -11 4
-    m=temp,host=a -10 -1
-    m=temp,host=a -1 -2
-    m=temp,host=a 20 2
-    m=temp,host=a 29 3
-    m=big,host=a -9223372036854775808 9223372036854775807
-    m=big,host=b -9223372036854775807 9223372036854775807
-    """
-  write_lines("{first}\n")
-  write_lines("region=eu,host=a,m=req 3600000 200\nregion=eu,host=a,m=req 7300000 45\n")
-}
-
-test "a summary has a line for each series and bucket with a sample" with scenarios {
-  with_tool(() => {
-    write_requests()
-    expect output("summarize db mean m=temp --step 10")
-      == "host=a,m=temp -20 4\nhost=a,m=temp -10 -2\nhost=a,m=temp 20 3\n"
-    expect output("summarize db sum m=temp --step 10 --from 25") == "host=a,m=temp 20 3\n"
-    expect output("summarize db count m=none") == ""
-  })
-}
-
-test "with no step, the one bucket's time is --from, or else 0" with scenarios {
-  with_tool(() => {
-    write_requests()
-    expect output("summarize db max m=req host=a") == "host=a,m=req,region=eu 0 200\n"
-    expect output("summarize db count m=temp --to -1") == "host=a,m=temp 0 3\n"
-    expect output("summarize db count m=temp --from -5") == "host=a,m=temp -5 3\n"
-  })
-}
-
-test "--by joins the series that agree on its labels" with scenarios {
-  with_tool(() => {
-    write_requests()
-    expect output("summarize db increase m=req --step 3600000 --by region")
-      == "* 0 0\n* 3600000 3\nregion=eu 0 67\nregion=eu 3600000 40\nregion=eu 7200000 45\n"
-    expect output("summarize db sum m=big --step 1000 --by region,m")
-      == "m=big -9223372036854775808 18446744073709551614\n"
-    expect output("summarize db last m=req --by '' --from 1 --to 3600000") == "* 1 222\n"
-  })
-}
-
-test "groups are spelled and ordered as in a query, so write accepts them" with scenarios {
-  // This isn't the order of their text, or of the series that they come from.
-  groups = ["a=x", "a=x,a1=y", `a="x y"`, "a=x!", "a1=y"]
-  with_tool(() => {
-    write_lines(List.filled_by(groups.size, at => "A={9 - at},{groups[at]} 0 1\n").join(""))
-    lines = output("summarize db sum --by a1,a")
-    expect lines == groups.map(group => "{group} 0 1\n").join("")
-    expect output("write other", lines) == "" and output("query other") == lines
-  })
-}
-
-test "a summary with a wrong command line is refused" with scenarios {
-  with_tool(() => {
-    expect run_command("summarize db count") == refusal(2, "there's no store in that folder")
-    write_requests()
-    for (arguments, complaint) in [
-      ("", "KIND"),
-      ("median", "KIND"),
-      ("count --step 0", "--step"),
-      ("count --step -5", "--step"),
-      ("count --step 1.5", "--step"),
-      ("count --step 9223372036854775808", "--step"),
-      ("count --by host,1a", "--by: a label's name is"),
-      ("count --by host,m,host", "--by: two labels have the same name"),
-      ("count --from 2 --to 1", "--from is after --to"),
-      ("count host", "isn't a condition"),
-    ] {
-      result = run_command("summarize db {arguments}")
-      expect result.exit_code == 2 and result.stdout == "" and result.stderr.contains(complaint)
-    }
-  })
-}
-
 test "a summary reports a damaged or missing block" with scenarios {
   with_tool(() => {
     write_requests()
@@ -1220,140 +1132,5 @@ test "a summary and a writer at once act as if one ran after the other" with sce
   with_tool(() => {
     fill_store()
     check_at_once(first, second, reads: ["query db"])
-  })
-}
-
-// ## A plain model of summaries
-
-table Grouping | arguments: Str {
-  each_series  | ""
-  together     | "--by ''"
-  host         | "--by host"
-  region       | "--by zone,region"
-  both         | "--by region,host"
-}
-
-// Returns the labels of a series' group. The model's labels need no quotes, and sort as text.
-fn Grouping.name_for(self, series: Str) -> Text {
-  kept = series.split(',').filter(label => match self {
-    :each_series | :both => true
-    :together => false
-    :host => label.starts_with("host=")
-    :region => label.starts_with("region=")
-  })
-
-  if kept.is_empty() { "*" } else { kept.join(",") }
-}
-
-table Width | ms: Int? {
-  unstepped | none
-  one       | 1
-  three     | 3
-  hundred   | 100
-  hour      | 3_600_000
-  greatest  | Int.max_value()
-}
-
-data Question { kind: Kind, grouping: Grouping, width: Width, filter: Filter }
-
-// A sample that the query prints, with the start of its bucket.
-data Printed { series: Text, start: i128, value: i128 }
-
-// `members` are the positions in `printed` of one group's samples in one bucket.
-fn model_figure(kind: Kind, printed: [Printed], members: [Int]) -> i128 {
-  values = members.map(at => printed[at].value).sorted()
-  (count, sum) = (i128(values.size), values.sum())
-  match kind {
-    :count => count
-    :sum => sum
-    :min => values[0]
-    :max => values[values.size - 1]
-    :mean => sum.sign() * ((2 * sum.abs() + count) / (2 * count))
-    :last => {
-      var latest = Map<Text, i128>()
-      for at in members { latest[printed[at].series] = printed[at].value }
-      latest.values().sum()
-    }
-    :increase => members.map(at => model_rise(printed, at)).sum()
-  }
-}
-
-fn model_rise(printed: [Printed], at: Int) -> i128 {
-  Printed { series, value, .. } = printed[at]
-  earlier = printed[..at].last_where(other => other.series == series) else return 0
-  if value >= earlier.value { value - earlier.value } else { value }
-}
-
-// Works a summary out from the lines that the same query prints.
-fn model_summary(answer: Str, question: Question, from: Int?) -> Text {
-  var printed = List<Printed>(), members = Map<(Text, i128), List<Int>>()
-  for line in answer.lines() {
-    [series, time, value] = line.words().list() else panic("a line has three parts")
-    start = match question.width.ms {
-      some(step) => i128.parse(time).floor_div(step) * step
-      none => i128(from else 0)
-    }
-
-    members.get_or_insert((question.grouping.name_for(series), start), []).push(printed.size)
-    printed.push(Printed { series, start, value: i128.parse(value) })
-  }
-
-  var lines = ""
-  for (group, start) in members.keys().sorted() {
-    figure = model_figure(question.kind, printed, members[(group, start)])
-    lines.add("{group} {max(start, Int.min_value())} {figure}\n")
-  }
-
-  lines
-}
-
-fn check_summary(history: [Line], question: Question, from: Int?, to: Int?) {
-  Question { kind, grouping, width, filter } = question
-  var command = "summarize db {kind.name} {filter.arguments} {grouping.arguments}"
-  for (option, number) in [("--step", width.ms), ("--from", from), ("--to", to)] {
-    if number is some(given) { command.add(" {option} {given}") }
-  }
-
-  answer = model_answer(history, filter, from else Int.min_value(), to else Int.max_value())
-  expect (command, output(command)) == (command, model_summary(answer, question, from))
-}
-
-type Writes = List<(Rows, Upkeep)> where 1 <= it.size <= 6
-
-test "every summary agrees with a plain list of what was written" (
-  writes: Writes,
-  question: Question,
-  a: Time,
-  b: Time,
-) with scenarios {
-  set_time_limit(120s)
-  with_tool(() => {
-    var history = List<Line>()
-    for (rows, upkeep) in writes {
-      write_to_both(edit history, rows.map(row => row.line()))
-      upkeep.run()
-      check_summary(history, question, min(a.ms(), b.ms()), max(a.ms(), b.ms()))
-    }
-
-    for kind in Kind.all {
-      check_summary(history, Question { ..question, kind, filter: :everything }, none, none)
-    }
-  })
-}
-
-test "summaries agree with the plain list when series fill chunks" (
-  rounds: Rounds,
-  question: Question,
-) with scenarios {
-  set_time_limit(120s)
-  with_tool(() => {
-    var history = List<Line>()
-    write_to_both(edit history, burst_lines(:a, 0, chunks.max_samples, 1, 0))
-    for round in rounds {
-      write_bursts(edit history, round.bursts)
-      check_summary(history, question, round.from.ms(), none)
-      round.upkeep.run()
-      check_summary(history, Question { ..question, filter: round.filter }, none, round.to.ms())
-    }
   })
 }
