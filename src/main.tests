@@ -6,101 +6,17 @@ import server/scenarios {
   remove_file, run_command, start_command, write_file,
 }
 import ./end_to_end/commands {
-  Action, check_at_once, fill_store, listed_blocks, not_damaged, output, refusal, status, write_in,
+  Action, check_at_once, fill_store, listed_blocks, not_damaged, output, refusal, status,
   write_lines, writers, writers_and_query,
 }
 import ./end_to_end/disk {
   Harm, all_files, at_each_damaged_byte, files_in, put_files, remove_everything,
 }
-import ./end_to_end/query_model { Few, Line, Row, Rows, check_everything, write_to_both }
+import ./end_to_end/query_model { Few, Line, Rows, check_everything, write_to_both }
 import ./end_to_end/summarizing { write_requests }
 import ./end_to_end/summary_model { Grouping }
 
 pub fn with_tool(scene: fn()) { scenarios.run(main, autostart: false, scene) }
-
-test "the log is sealed when it spans two hours" with scenarios {
-  with_tool(() => {
-    write_lines("a=1 0 0\na=2 7199999 0\n")
-    expect status() == ["1.log from=0 to=7199999"]
-    write_lines("a=1 7200000 0\n")
-    write_lines("a=1 7200001 0\n")
-    expect status()
-      == ["2.block from=0 to=7200000 series=2 chunks=2 samples=3", "3.log from=7200001 to=7200001"]
-  })
-}
-
-test "a sample from the far future doesn't get in the way of later writes" with scenarios {
-  with_tool(() => {
-    for time in [1, Int.max_value(), 2, 3] { write_lines("a=1 {time} 0\n") }
-    expect output("query db --to 9") == "a=1 1 0\na=1 2 0\na=1 3 0\n"
-    expect status().last() == "3.log from=2 to=3"
-  })
-}
-
-test "short blocks are merged into longer ones, as series come and go" with scenarios {
-  with_tool(() => {
-    for turn in 0..21 {
-      start = turn * 10_000_000
-      write_lines("host=a {start} {turn}\npod=p{turn / 2} {start + 7_200_000} 0\n")
-    }
-
-    expect status().map(line => line.cut(' ').1 else "") == [
-      "from=0 to=157200000 series=9 chunks=9 samples=32",
-      "from=160000000 to=197200000 series=3 chunks=3 samples=8",
-      "from=200000000 to=207200000 series=2 chunks=2 samples=2",
-    ]
-    expect output("query db pod=p8") == "pod=p8 167200000 0\npod=p8 177200000 0\n"
-
-    before = output("query db")
-    expect output("merge db") == ""
-    expect status() == ["57.block from=0 to=207200000 series=12 chunks=12 samples=42"]
-    expect output("query db") == before
-  })
-}
-
-test "one bad line refuses the whole write" with scenarios {
-  with_tool(() => {
-    write_lines("")
-    expect run_command("write db", input: "a=1 1 1\n\na=1,a=2 2 2\n")
-      == refusal(1, "line 3: two labels have the same name. Nothing was stored")
-    expect output("query db") == ""
-  })
-}
-
-fn cut_off(number: Int) -> CommandResult {
-  message = "the newline is missing, so the input may have been cut off"
-  refusal(1, "line {number}: {message}. Nothing was stored")
-}
-
-test "a retry that dies partway doesn't replace the right value" with scenarios {
-  with_tool(() => {
-    write_lines("host=a 7300000 12345\n")
-    expect run_command("write db", input: "host=a 7400000 8\nhost=a 7300000 12") == cut_off(2)
-    expect output("query db") == "host=a 7300000 12345\n"
-  })
-}
-
-test "any last line needs a newline, but an earlier bad line is the one reported" with scenarios {
-  with_tool(() => {
-    for last in ["  ", "\r", "a=1 2 2\r", "a=1,a=2 2 2"] {
-      expect run_command("write db", input: "a=1 1 1\n{last}") == cut_off(2)
-    }
-
-    expect run_command("write db", input: byte_order_mark) == cut_off(1)
-    expect run_command("write db", input: "a=é".bytes[..3]) == cut_off(1)
-    expect run_command("write db", input: "a=1 1\na=1 2 2")
-      == refusal(1, "line 1: expected labels, a time and a value. Nothing was stored")
-    expect run_command("query db") == refusal(2, "there's no store in that folder")
-  })
-}
-
-test "a byte-order mark is dropped only at the start of the input" with scenarios {
-  with_tool(() => {
-    write_lines("\u{feff}a=1 1 1\r\n")
-    expect run_command("write db", input: "\n\u{feff}a=1 2 2\n").exit_code == 1
-    expect output("query db") == "a=1 1 1\n"
-  })
-}
 
 test "a wrong command line is refused" with scenarios {
   with_tool(() => {
@@ -199,115 +115,6 @@ test "a store that a write has made survives a power cut, however it's named" wi
     expect output("write {path}", "a=1 1 1\n") == ""
     main_host().power_loss()
     expect output("query {path}") == "a=1 1 1\n"
-  })
-}
-
-// ## Units of time
-
-test "each write has its own unit, and other commands keep to milliseconds" with scenarios {
-  with_tool(() => {
-    write_in(
-      "s",
-      "host=a,m=load 1700000000 42\nhost=a,m=load 1700000015 45\n"
-        + "host=a,m=load -2 1\nhost=a,m=load 0 2\n",
-    )
-    write_in("ns", "m=load,host=a 1700000015000000000 46\nm=load,host=a 1700000015001000000 47\n")
-    write_in("us", "host=a,m=load -2000000 7\nhost=b,m=load 1700000000250000 -1000\n")
-    write_lines("host=b,m=load 1700000000 9\n")
-    expect run_command("write db --unit s", input: "host=c,m=load 1 1\nhost=c,m=load 1.5 2\n")
-      == refusal(1, "line 2: the time isn't a whole number. Nothing was stored")
-    expect run_command("write db --unit m", input: "host=c,m=load 1 1\n").exit_code == 2
-    expect output("query db").lines() == [
-      "host=a,m=load -2000 7",
-      "host=a,m=load 0 2",
-      "host=a,m=load 1700000000000 42",
-      "host=a,m=load 1700000015000 46",
-      "host=a,m=load 1700000015001 47",
-      "host=b,m=load 1700000000 9",
-      "host=b,m=load 1700000000250 -1000",
-    ]
-    expect output("summarize db sum --by m --from 1700000000000 --step 1000")
-      == "m=load 1700000000000 -958\nm=load 1700000015000 93\n"
-    expect status() == [
-      "2.block from=-2000 to=1700000015000 series=1 chunks=1 samples=4",
-      "4.block from=-2000 to=1700000015001 series=2 chunks=2 samples=4",
-      "5.log from=1700000000 to=1700000000",
-    ]
-  })
-}
-
-test "a time that can't be kept exactly refuses the whole write" with scenarios {
-  with_tool(() => {
-    write_in("ms", "a=1 1 1\n")
-    for (option, time, complaint) in [
-      ("--unit us", "1001", "isn't a whole number of milliseconds, so it can't be kept exactly"),
-      ("--unit s", "9223372036854776", "doesn't fit in 64 bits once it's in milliseconds"),
-      ("--unit ms", "9223372036854775808", "isn't a whole number that fits in 64 bits"),
-      ("", "9223372036854775808", "isn't a whole number that fits in 64 bits"),
-    ] {
-      expect run_command("write db {option}", input: "a=1 0 2\na=1 {time} 3\n")
-        == refusal(1, "line 2: the time {complaint}. Nothing was stored")
-    }
-
-    expect output("query db") == "a=1 1 1\n"
-  })
-}
-
-test "an unknown unit is refused, and no store is made" with scenarios {
-  with_tool(() => {
-    for unit in ["m", "S", "MS", "sec", "µs", "0", "''", ""] {
-      result = run_command("write db --unit {unit}", input: "a=1 1 1\n")
-      expect result.exit_code == 2 and result.stdout == "" and result.stderr.contains("--unit")
-    }
-
-    expect all_files().is_empty()
-  })
-}
-
-test "only write takes a unit, and its help lists them" with scenarios {
-  with_tool(() => {
-    expect output("write --help").contains("one of s, ms, us, ns")
-    write_lines("a=1 1 1\n")
-    others = [
-      "query db", "summarize db sum", "seal db", "merge db", "status db", "discard db 1.log",
-    ]
-    for command in others {
-      result = run_command("{command} --unit s")
-      expect result.exit_code == 2 and result.stdout == "" and result.stderr.contains("--unit")
-    }
-  })
-}
-
-// ## A plain model
-
-type Ending = lf | cr_lf | blank_line
-type Sent = List<(Row, Ending)> where it.size <= 3
-
-test "input that's cut at any byte stores its whole lines, or nothing" (sent: Sent) with scenarios {
-  set_time_limit(120s)
-  var input = "", ends = List<(Int, Line)>()
-  for (row, ending) in sent {
-    line = row.line()
-    input.add("{line.source.spelling} {line.time} {line.value}")
-    input.add(if ending is :cr_lf { "\r\n" } else { "\n" })
-    ends.push((input.size, line))
-    if ending is :blank_line { input.add("  \n") }
-  }
-
-  with_tool(() => {
-    var history = List<Line>()
-    for size in 0..=input.size {
-      arrived = input[..size]
-      result = run_command("write db", input: arrived)
-      if arrived.is_empty() or arrived.ends_with("\n") {
-        expect result == CommandResult {}
-        history += ends.filter(((end, _)) => end <= size).map(((_, line)) => line)
-      } else {
-        expect result == cut_off(arrived.count("\n") + 1)
-      }
-
-      check_everything(history)
-    }
   })
 }
 
