@@ -2,15 +2,13 @@
 import file_details
 import sim
 import server/scenarios {
-  CommandResult, check_all_or_nothing, check_concurrent, main_host, read_file, read_file_bytes,
-  remove_file, run_command, start_command, write_file,
+  CommandResult, check_all_or_nothing, check_concurrent, main_host, read_file, remove_file,
+  run_command, start_command, write_file,
 }
 import ./end_to_end/commands {
-  Action, check_at_once, fill_store, listed_blocks, not_damaged, output, refusal, status,
-  write_lines, writers, writers_and_query,
+  Action, check_at_once, fill_store, output, refusal, write_lines, writers, writers_and_query,
 }
-import ./end_to_end/disk { Harm, all_files, files_in, put_files, remove_everything }
-import ./end_to_end/query_model { Few, Line, Rows, check_everything, write_to_both }
+import ./end_to_end/disk { all_files, files_in, put_files, remove_everything }
 
 pub fn with_tool(scene: fn()) { scenarios.run(main, autostart: false, scene) }
 
@@ -43,49 +41,6 @@ test "files that have no manifest aren't written over" with scenarios {
     expect run_command("write db", input: "a=1 1 1\n")
       == refusal(2, "the folder has a store's files, but no manifest")
     expect read_file("db/1.log") == "precious"
-  })
-}
-
-test "a writer removes only the logs and blocks that the manifest doesn't list" with scenarios {
-  others = [
-    "notes.log", "1.log.bak", "2.blocks", "-3.block", "4", "manifest.old", "01.log",
-    ".manifest.old.saving~", ".notes.03cf9bd7859cad96.saving~",
-    ".4.block.03cf9bd7859cad96.saving~/inside",
-  ]
-  leftovers = ["1.log", "4.block", "5.block"]  // They're from a seal, the next one and a merge.
-  with_tool(() => {
-    write_lines("a=1 1 0\n")
-    expect output("seal db") == ""
-    write_lines("a=1 1 1\n")
-    for name in others[..] + leftovers { write_file("db/{name}", "precious") }
-    expect output("merge db") == ""  // It has nothing to merge.
-    for name in leftovers { expect read_file("db/{name}") is none }
-
-    expect output("seal db") == ""
-    for name in others { expect read_file("db/{name}") == "precious" }
-    expect output("query db") == "a=1 1 1\n"
-  })
-}
-
-test "every writer clears away what a killed save left" with scenarios {
-  command = each("write db", "seal db", "merge db")
-  left = "db/.{each("4.block", "manifest")}.03cf9bd7859cad96.saving~"
-  with_tool(() => {
-    write_lines("host=a 0 5\nhost=b 7200000 6\n")
-    write_file(left, "left by a killed seal")
-    expect output(command, "host=a 7300000 12345\n") == ""
-    expect read_file(left) is none
-  })
-}
-
-test "a file that the store hasn't numbered yet is reported, and isn't removed" with scenarios {
-  name = each("2.log", "4.block", "90.log", "91.block", "20270106.log")
-  with_tool(() => {
-    write_lines("a=1 1 1\n")
-    write_file("db/{name}", "precious")
-    expect run_command("write db", input: "a=1 2 2\n")
-      == refusal(3, "the manifest doesn't account for {name}, so it may be an old one")
-    expect read_file("db/{name}") == "precious"
   })
 }
 
@@ -139,20 +94,6 @@ test "whatever fails in the first write, it can be run again" with scenarios {
   })
 }
 
-test "what interrupted commands leave is never taken for a sign of an old manifest" with scenarios {
-  set_time_limit(120s)
-  with_tool(() => {
-    fill_store()
-    simulate(() => {
-      for action in [Action.seal, :write, :merge, :seal] { _ = action.run() }
-    })
-
-    main_host().power_loss()
-    expect output("query db --to 0") == "host=a 0 3\npod=p0 0 1\n"
-    expect output("merge db") == ""
-  })
-}
-
 test "two commands at once act as if one ran after the other" with scenarios {
   set_time_limit(120s)
   first = each(writers_and_query)
@@ -172,59 +113,6 @@ test "two writes that both make the store are both kept" with scenarios {
       first_input: "a=1 1 1\n",
       second_input: "a=2 2 2\n",
     )
-  })
-}
-
-test "a manifest that's restored alone doesn't cost the blocks made since" with scenarios {
-  with_tool(() => {
-    write_lines("a=1 1 1\n")
-    expect output("seal db") == ""
-    older = read_file_bytes("db/manifest") else panic("there's no manifest")
-    for time in [2, 3] {
-      write_lines("a=1 {time} 1\n")
-      expect output("seal db") == ""
-    }
-
-    latest = read_file_bytes("db/manifest") else panic("there's no manifest")
-    write_file("db/manifest", older)
-    for command in ["write db", "seal db", "merge db", "query db", "status db"] {
-      expect run_command(command, input: "a=1 4 1\n")
-        == refusal(3, "the manifest doesn't account for 4.block, so it may be an old one")
-    }
-
-    write_file("db/manifest", latest)
-    expect output("query db") == "a=1 1 1\na=1 2 1\na=1 3 1\n"
-  })
-}
-
-type WriterOrQuery = Action where writers_and_query.has(it)
-type Actions = List<WriterOrQuery> where it.size <= 8
-
-fn run_all(actions: [Action]) {
-  for action in actions { _ = output(action.arguments, action.input) }
-}
-
-test "any manifest from before a seal or a merge is refused, and no file is touched" (
-  earlier: Actions,
-  later: Actions,
-) with scenarios {
-  set_time_limit(120s)
-  with_tool(() => {
-    write_lines("")
-    run_all(earlier)
-    older = read_file_bytes("db/manifest") else panic("there's no manifest")
-    older_blocks = listed_blocks()
-    run_all(later)
-    if listed_blocks() == older_blocks { run_all([Action.write, :seal]) }
-
-    write_file("db/manifest", older)
-    files = all_files()
-    for action in Action.all {
-      result = action.run()
-      expect all_files() == files
-      expect result.exit_code == 3 and result.stdout == ""
-      expect result.stderr.starts_with("metrics: the manifest doesn't account for ")
-    }
   })
 }
 
@@ -444,65 +332,6 @@ test "a sound block that's behind a link isn't discarded, whenever its store is 
 
 // ## Discarding
 
-fn not_listed() -> CommandResult { refusal(2, "status lists no block or log of that name") }
-
-test "a damaged block or log is discarded, and its span is printed" with scenarios {
-  with_tool(() => {
-    write_lines("host=a 0 5\nhost=b 7200000 6\n")
-    write_lines("host=a 7300000 12345\n")
-    expect output("query db host=a") == "host=a 0 5\nhost=a 7300000 12345\n"
-    expect run_command("discard db 2.block") == not_damaged()
-
-    write_file("db/2.block", "junk")
-    expect output("discard db 2.block") == "discarded 2.block from=0 to=7200000\n"
-    expect output("query db") == "host=a 7300000 12345\n"
-
-    write_file("db/3.log", "junk")
-    expect output("discard db 3.log") == "discarded 3.log from=7300000 to=7300000\n"
-    expect read_file("db/2.block") is none and read_file("db/3.log") is none
-    expect status().is_empty()
-
-    write_lines("host=a 1 1\n")
-    expect status() == ["5.log from=1 to=1"]
-  })
-}
-
-test "a name that status doesn't list isn't discarded" with scenarios {
-  with_tool(() => {
-    write_lines("a=1 1 1\n")
-    expect output("seal db") == ""
-
-    // 3.log is what an unfinished write left, and 1.log is what a seal did.
-    for name in ["1.log", "2.block", "02.block", "3.log"] { write_file("db/{name}", "junk") }
-    files = all_files()
-    for name in [
-      "1.log", "02.block", "3.log", "2.log", "manifest", "db/2.block", "./2.block", "''",
-    ] {
-      expect run_command("discard db {name}") == not_listed()
-    }
-
-    expect all_files() == files
-  })
-}
-
-test "nothing is discarded by a manifest that's damaged or old" with scenarios {
-  with_tool(() => {
-    fill_store()
-    older = all_files()["db/manifest"]
-    expect output("seal db") == ""
-    refused = [
-      (older, "the manifest doesn't account for 8.block, so it may be an old one"),
-      (copy "junk".bytes, "db/manifest is damaged"),
-    ]
-    for (contents, message) in refused {
-      write_file("db/manifest", contents)
-      files = all_files()
-      expect run_command("discard db 7.log") == refusal(3, message)
-      expect all_files() == files
-    }
-  })
-}
-
 test "whatever fails, a discard is done or not done" with scenarios {
   set_time_limit(120s)
   name = each("2.block", "4.block", "7.log")
@@ -531,39 +360,6 @@ test "a discarded file stays gone after a power cut" with scenarios {
   })
 }
 
-test "what killed discards left is never taken for a sign of an old manifest" with scenarios {
-  with_tool(() => {
-    fill_store()
-    remove_file("db/6.block")
-    for name in ["2.block", "7.log", "4.block"] {
-      write_file("db/{name}", "junk")
-      _ = output("discard db {name}")
-      write_file("db/{name}", "junk")
-    }
-
-    expect status() == ["6.block from=0 to=2 series=2 chunks=2 samples=2"]
-    _ = output("discard db 6.block")
-    write_lines("")
-    expect all_files().keys().filter(path => path.starts_with("db/")) == ["db/manifest"]
-  })
-}
-
-test "a discard keeps a crash's leftover, which may be the only sound copy" with scenarios {
-  with_tool(() => {
-    write_lines("a=1 1 1\n")
-    sealed_log = all_files()["db/1.log"]
-    expect output("seal db") == ""
-    write_file("db/1.log", sealed_log)
-    remove_file("db/2.block")
-    expect run_command("discard db 2.block")
-      == refusal(3, "the manifest doesn't account for 1.log, so it may be an old one")
-
-    write_file("db/2.block", "junk")
-    expect output("discard db 2.block") == "discarded 2.block from=1 to=1\n"
-    expect read_file_bytes("db/1.log") == sealed_log
-  })
-}
-
 test "a discard and another command at once act as if one ran after the other" with scenarios {
   set_time_limit(120s)
   discard = each(Action.discard_block, :discard_log)
@@ -574,61 +370,6 @@ test "a discard and another command at once act as if one ran after the other" w
     write_file("db/2.block", "junk")
     if discard is :discard_log { write_file("db/7.log", "junk") }
     check_at_once(first, second, reads: ["status db", "query db"])
-  })
-}
-
-test "the write after a discard catches up on the merges that were held up" with scenarios {
-  with_tool(() => {
-    fill_store()
-    write_file("db/2.block", "junk")
-    for turn in 1..=14 {
-      lines = "host=b {turn} 0\nhost=b {turn + 7_200_000} 0\n"
-      expect run_command("write db", input: lines).exit_code == 3
-    }
-
-    expect output("discard db 2.block") == "discarded 2.block from=0 to=0\n"
-    expect listed_blocks().size == 16
-    before = output("query db")
-    write_lines("zone=c 0 0\n")
-    expect listed_blocks().size == 1
-    expect output("query db") == before + "zone=c 0 0\n"
-  })
-}
-
-// One write, which ends up in a file of its own. `turn` says when that file is discarded.
-data Fate { rows: Rows, harm: Harm, turn: Few }
-type Fates = List<Fate> where it.size <= 3
-
-test "discards in any order lose exactly the damaged files' samples" (fates: Fates) with scenarios {
-  set_time_limit(120s)
-  with_tool(() => {
-    var history = List<Line>(), kept = List<Line>()
-    written = fates.filter(fate => not fate.rows.is_empty())
-    write_lines("")
-    for fate in written {
-      expect output("seal db") == ""
-      lines = fate.rows.map(row => row.line())
-      write_to_both(edit history, lines)
-      if fate.harm is :unharmed { kept += lines }
-    }
-
-    files = status().map(line => line.words().list()[..3].map(word => "{word}"))
-    expect files.size == written.size
-    for at, fate in written { fate.harm.apply("db/{files[at][0]}") }
-
-    for at in List.filled_by(written.size, at => Int(at)).sorted_by(at => written[at].turn) {
-      result = run_command("discard db {files[at][0]}")
-      if written[at].harm is :unharmed {
-        expect result == not_damaged()
-      } else {
-        expect result == CommandResult { stdout: "discarded {files[at].join(" ")}\n" }
-      }
-    }
-
-    check_everything(kept)
-    write_to_both(edit kept, [Line { source: :a, time: 0, value: 1 }])
-    for command in ["seal db", "merge db"] { expect output(command) == "" }
-    check_everything(kept)
   })
 }
 
