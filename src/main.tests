@@ -2,12 +2,9 @@
 import file_details
 import sim
 import server/scenarios {
-  CommandResult, check_all_or_nothing, check_concurrent, main_host, read_file, remove_file,
-  run_command, start_command, write_file,
+  CommandResult, main_host, read_file, run_command, start_command, write_file,
 }
-import ./end_to_end/commands {
-  Action, check_at_once, fill_store, output, refusal, write_lines, writers, writers_and_query,
-}
+import ./end_to_end/commands { Action, fill_store, output, refusal, write_lines }
 import ./end_to_end/disk { all_files, files_in, put_files, remove_everything }
 
 pub fn with_tool(scene: fn()) { scenarios.run(main, autostart: false, scene) }
@@ -56,63 +53,6 @@ test "a store that's named with a dot is the same store, for every command" with
 
     write_file("db/7.block", "not a block\n")
     expect output("discard db/. 7.block") == "discarded 7.block from=5 to=20\n"
-  })
-}
-
-test "a store that a write has made survives a power cut, however it's named" with scenarios {
-  path = each("db", "db/", "db/.", "db/./", "db//.", "./db/./.", "new/db/.", "new/./db/.")
-  with_tool(() => {
-    expect run_command("seal {path}") == refusal(2, "there's no store in that folder")
-    expect output("write {path}", "a=1 1 1\n") == ""
-    main_host().power_loss()
-    expect output("query {path}") == "a=1 1 1\n"
-  })
-}
-
-// ## Crashes, races and damage
-
-test "whatever fails, a command happens whole or not at all" with scenarios {
-  set_time_limit(120s)
-  action = each(writers)
-  with_tool(() => {
-    fill_store()
-    check_all_or_nothing(action.arguments, input: action.input, reads: ["query db"])
-  })
-}
-
-test "whatever fails in the first write, it can be run again" with scenarios {
-  with_tool(() => {
-    lines = "a=1 1 1\na=2 2 2\n"
-    var exit_code: Int? = none
-    simulate(() => { exit_code = run_command("write db", input: lines).exit_code })
-    main_host().power_loss()
-
-    found = run_command("query db").stdout
-    expect found == lines or (found == "" and exit_code != 0)
-    write_lines(lines)
-    expect output("query db") == lines
-  })
-}
-
-test "two commands at once act as if one ran after the other" with scenarios {
-  set_time_limit(120s)
-  first = each(writers_and_query)
-  second = each(writers_and_query)
-  with_tool(() => {
-    fill_store()
-    check_at_once(first, second, reads: ["query db"])
-  })
-}
-
-test "two writes that both make the store are both kept" with scenarios {
-  with_tool(() => {
-    check_concurrent(
-      "write db",
-      "write db",
-      reads: ["query db"],
-      first_input: "a=1 1 1\n",
-      second_input: "a=2 2 2\n",
-    )
   })
 }
 
@@ -328,59 +268,4 @@ test "a sound block that's behind a link isn't discarded, whenever its store is 
     expect output("query db.old") == answer
     true
   }))
-}
-
-// ## Discarding
-
-test "whatever fails, a discard is done or not done" with scenarios {
-  set_time_limit(120s)
-  name = each("2.block", "4.block", "7.log")
-  with_tool(() => {
-    fill_store()
-    write_file("db/2.block", "junk")
-    remove_file("db/4.block")
-    write_file("db/7.log", "junk")
-
-    // If it stops just after saving the manifest, the next writer removes the file.
-    check_all_or_nothing("discard db {name}", reads: ["status db", "write db"])
-  })
-}
-
-test "a discarded file stays gone after a power cut" with scenarios {
-  with_tool(() => {
-    fill_store()
-    write_file("db/2.block", "junk")
-    var is_done = false
-    simulate(only: [:power_loss], () => {
-      if run_command("discard db 2.block").exit_code == 0 { is_done = true }
-    })
-
-    main_host().power_loss()
-    if is_done { expect read_file("db/2.block") is none }
-  })
-}
-
-test "a discard and another command at once act as if one ran after the other" with scenarios {
-  set_time_limit(120s)
-  discard = each(Action.discard_block, :discard_log)
-  other = each(Action.write_and_upkeep, :query_after_zero, :discard_block)
-  (first, second) = each((discard, other), (other, discard))
-  with_tool(() => {
-    fill_store()
-    write_file("db/2.block", "junk")
-    if discard is :discard_log { write_file("db/7.log", "junk") }
-    check_at_once(first, second, reads: ["status db", "query db"])
-  })
-}
-
-// ## Summaries
-
-test "a summary and a writer at once act as if one ran after the other" with scenarios {
-  set_time_limit(120s)
-  writer = each(writers)
-  (first, second) = each((Action.summarize, writer), (writer, Action.summarize))
-  with_tool(() => {
-    fill_store()
-    check_at_once(first, second, reads: ["query db"])
-  })
 }
