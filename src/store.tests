@@ -22,6 +22,20 @@ WatchedDisk is Disk {
   }
 }
 
+// What a query says that it opened, and all the bytes that it really read.
+data Watched { opened: Opened, seen: List<u8> }
+
+fn watch(query: Query) -> Watched {
+  var disk = WatchedDisk {}
+  opened = with Disk = edit disk {
+    snapshot("db", query).scan((_, _) => {})
+  }
+
+  Watched { opened, seen: disk.seen }
+}
+
+// ## Chunks and files
+
 // A chunk that's in the store. `mark` is the start of its bits, which no other chunk has, and
 // `written` is the span of the write that it came in.
 data Marked { host: Text, span: Span, mark: List<u8>, written: Span, is_sealed: Bool }
@@ -82,11 +96,8 @@ test "a query reads only the chunks of blocks, and the records of the log, that 
 }
 
 fn check_reads(query: Query, hosts: [Text], marked: [Marked]) {
-  var disk = WatchedDisk {}
   opens_before = Disk.open.calls.size
-  opened = with Disk = edit disk {
-    snapshot("db", query).scan((_, _) => {})
-  }
+  Watched { opened, seen } = watch(query)
 
   var matching = 0
   for chunk in marked {
@@ -95,7 +106,7 @@ fn check_reads(query: Query, hosts: [Text], marked: [Marked]) {
 
     // A record of the log has one checksum, so its chunks are read together.
     is_needed = if chunk.is_sealed { could_match } else { share_a_time(chunk.written, query.span) }
-    expect (query, chunk, disk.seen.contains(chunk.mark)) == (query, chunk, is_needed)
+    expect (query, chunk, seen.contains(chunk.mark)) == (query, chunk, is_needed)
   }
 
   // It opens the folder and the manifest, and of the other files only those whose span could match.
@@ -184,26 +195,13 @@ test "a query reads the entries of only the series that a block's index selects"
   writer.write(lines.pack())
   writer.seal()
 
-  var disk = WatchedDisk {}
-  _ = with Disk = edit disk {
-    snapshot("db", Query { conditions: filter.parsed() }).scan((_, _) => {})
-  }
-
+  seen = watch(Query { conditions: filter.parsed() }).seen
   var cursor = block.select(io.open("db/2.block"), writer.manifest.blocks[0].summary, Query {})
   for host in ["a", "b"] {
     entry = try cursor.advance()
     expect entry.labels.value_of("host") == host
-    expect (host, disk.seen.contains(bytes.encode(entry))) == (host, filter.hosts.has(host))
+    expect (host, seen.contains(bytes.encode(entry))) == (host, filter.hosts.has(host))
   }
-}
-
-fn bytes_read_by(query: Query) -> Int {
-  var disk = WatchedDisk {}
-  _ = with Disk = edit disk {
-    snapshot("db", query).scan((_, _) => {})
-  }
-
-  disk.seen.size
 }
 
 test "leaving out a list of series reads no more of a block than leaving out one" {
@@ -217,6 +215,6 @@ test "leaving out a list of series reads no more of a block than leaving out one
   })
 
   expect found_series(Query { conditions: left_out }).size == 150
-  expect bytes_read_by(Query { conditions: left_out })
-    <= bytes_read_by(Query { conditions: left_out[..1] })
+  expect watch(Query { conditions: left_out }).seen.size
+    <= watch(Query { conditions: left_out[..1] }).seen.size
 }
