@@ -132,14 +132,14 @@ fn read_batch(unit: times.Unit) -> List<Series> {
   lines.pack()
 }
 
-fn write(folder: Path, unit: times.Unit) {
+fn write(path: Path, unit: times.Unit) {
   // The store isn't touched unless every line was accepted.
   claim before store.open_or_create(_) { Batch.add_line never failed }
   claim if succeeds { store.Writer.catch_up returned _ }
 
   // The input is read first, so that a slow sender doesn't keep other writers waiting.
   written = read_batch(unit)
-  var writer = store.open_or_create(folder)
+  var writer = store.open_or_create(path)
   writer.write(written)
   writer.catch_up() catch e {
     io.print_error("metrics: the samples were stored, but the upkeep that follows a write failed")
@@ -158,7 +158,7 @@ fn parse_by(text: Text?) -> List<Text>? {
   labels.parse_names(try text) catch e { fail BadNames { message: e.message } }
 }
 
-fn print_samples(folder: Path, condition_texts: [Text], options: QueryOptions) {
+fn print_samples(path: Path, condition_texts: [Text], options: QueryOptions) {
   // A query changes no file, and doesn't wait for a writer's lock.
   claim never uses files except [files.read]
   claim io.Folder.lock never called
@@ -166,7 +166,7 @@ fn print_samples(folder: Path, condition_texts: [Text], options: QueryOptions) {
   query = parse_query(condition_texts, options)
   var line = "", opened = store.Opened {}
   io.with_stdout(print => {
-    opened = store.snapshot(folder, query).scan((series, found) => {
+    opened = store.snapshot(path, query).scan((series, found) => {
       name = series.text()
       for sample in found {
         line.clear()
@@ -180,7 +180,7 @@ fn print_samples(folder: Path, condition_texts: [Text], options: QueryOptions) {
 }
 
 fn print_summary(
-  folder: Path,
+  path: Path,
   kind: Kind,
   condition_texts: [Text],
   options: QueryOptions,
@@ -200,7 +200,7 @@ fn print_summary(
   }
 
   var groups = Groups.new(measure, parse_by(shape.by))
-  opened = store.snapshot(folder, query).scan((series, found) => groups.add(series, found))
+  opened = store.snapshot(path, query).scan((series, found) => groups.add(series, found))
   io.with_stdout(print => groups.each_line(print))
   if options.stats { print_stats(opened) }
 }
@@ -209,18 +209,18 @@ fn print_stats(opened: store.Opened) {
   io.print_error("opened blocks={opened.blocks} chunks={opened.chunks}")
 }
 
-fn seal(folder: Path) {
-  var writer = store.open(folder)
+fn seal(path: Path) {
+  var writer = store.open(path)
   writer.seal()
 }
 
-fn merge(folder: Path) {
-  var writer = store.open(folder)
+fn merge(path: Path) {
+  var writer = store.open(path)
   writer.merge_all()
 }
 
-fn print_status(folder: Path) {
-  listed = store.list(folder)
+fn print_status(path: Path) {
+  listed = store.list(path)
   io.with_stdout(print => {
     for manifest.Block { number, summary, .. } in listed.blocks {
       file = file_status(manifest.block_name(number), summary.span, summary.file_size())
@@ -238,22 +238,22 @@ fn file_status(name: Str, span: Span, size: Int) -> Text { "{name} {span_text(sp
 
 fn span_text(span: Span) -> Text { "from={span.first} to={span.last}" }
 
-fn discard(folder: Path, name: Str) {
-  span = store.discard(folder, name)
+fn discard(path: Path, name: Str) {
+  span = store.discard(path, name)
   io.write_stdout("discarded {name} {span_text(span)}\n")
 }
 
 fn run(command: Command) {
   match command {
-    :write(folder, options) => write(folder.path(), options.unit)
-    :query(folder, conditions, options) => print_samples(folder.path(), conditions, options)
-    :summarize(folder, kind, conditions, options, shape) => {
-      print_summary(folder.path(), kind, conditions, options, shape)
+    :write(operand, options) => write(operand.path(), options.unit)
+    :query(operand, conditions, options) => print_samples(operand.path(), conditions, options)
+    :summarize(operand, kind, conditions, options, shape) => {
+      print_summary(operand.path(), kind, conditions, options, shape)
     }
-    :seal(folder) => seal(folder.path())
-    :merge(folder) => merge(folder.path())
-    :status(folder) => print_status(folder.path())
-    :discard(folder, name) => discard(folder.path(), name)
+    :seal(operand) => seal(operand.path())
+    :merge(operand) => merge(operand.path())
+    :status(operand) => print_status(operand.path())
+    :discard(operand, name) => discard(operand.path(), name)
   }
 }
 

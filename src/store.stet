@@ -19,17 +19,34 @@ fn read_manifest(folder: Folder) -> Manifest {
   manifest.load(folder) else fail NotAStore.no_manifest
 }
 
+// Opens the store's folder, and reads its manifest. It doesn't wait for writers.
+pub fn find(path: Path) -> (Folder, Manifest) {
+  folder = folders.open_to_read(path) catch io.Error { reason: :missing, .. } {
+    fail NotAStore.no_manifest
+  }
+
+  listed = read_manifest(folder)
+  (folder, listed)
+}
+
+// Reads the store's manifest once it's this run's turn, so that no other run can change it.
+pub fn find_in_turn(path: Path) -> (Turn, Manifest) {
+  turn = folders.wait_for_turn(path) catch io.Error { reason: :missing, .. } {
+    fail NotAStore.no_manifest
+  }
+
+  listed = read_manifest(turn.folder)
+  (turn, listed)
+}
+
+pub fn list(path: Path) -> Manifest { find(path).1 }
+
 // ## Writing
 
 pub type Writer { turn: Turn, manifest: Manifest }
 
-fn wait_for_turn(path: Path) -> Turn {
-  folders.wait_for_turn(path) catch io.Error { reason: :missing, .. } { fail NotAStore.no_manifest }
-}
-
 pub fn open(path: Path) -> Writer {
-  turn = wait_for_turn(path)
-  listed = read_manifest(turn.folder)
+  (turn, listed) = find_in_turn(path)
   var writer = Writer { turn, manifest: listed }
   writer.clear_leftovers()
   writer
@@ -201,10 +218,9 @@ pub fn discard(path: Path, name: Str) -> Span {
   }
 
   claim before remove_file(_, removed, _) { removed == name and Manifest.save returned _ }
-  claim never uses files except [files.read, wait_for_turn, Manifest.save, remove_file]
+  claim never uses files except [files.read, folders.wait_for_turn, Manifest.save, remove_file]
 
-  turn = wait_for_turn(path)
-  listed = read_manifest(turn.folder)
+  (turn, listed) = find_in_turn(path)
   span = listed.span_of(name) else fail NotDiscarded.unlisted
   if not is_damaged(turn.folder, listed.only(name)) { fail NotDiscarded.sound }
 
@@ -247,17 +263,10 @@ pub type Snapshot {
 
 pub data Opened { blocks: Int = 0, chunks: Int = 0 }
 
-fn open_to_read(path: Path) -> Folder {
-  folders.open_to_read(path) catch io.Error { reason: :missing, .. } { fail NotAStore.no_manifest }
-}
-
-pub fn list(path: Path) -> Manifest { read_manifest(open_to_read(path)) }
-
 // It takes no lock, so a query and a writer never wait for each other.
 pub fn snapshot(path: Path, query: Query) -> Snapshot {
   loop {
-    folder = open_to_read(path)
-    listed = read_manifest(folder)
+    (folder, listed) = find(path)
     return Snapshot.open(folder, listed, query) catch e {
       // The file, or the whole store, may have been replaced since the manifest was read.
       if e.reason is :missing and list(path) != listed { continue }
