@@ -43,13 +43,13 @@ pub fn list(path: Path) -> Manifest { find(path).1 }
 
 // ## Writing
 
+// Opening one changes no store that's there. `write`, `seal` and `merge_all` each clear away an
+// interrupted run's leftovers, and then make their own changes.
 pub type Writer { turn: Turn, manifest: Manifest }
 
 pub fn open(path: Path) -> Writer {
   (turn, listed) = find_in_turn(path)
-  var writer = Writer { turn, manifest: listed }
-  writer.clear_leftovers()
-  writer
+  Writer { turn, manifest: listed }
 }
 
 // Makes an empty store if there's none in the folder. Otherwise it changes nothing.
@@ -70,6 +70,62 @@ pub fn open_or_create(path: Path) -> Writer {
   writer
 }
 
+// The samples are durable when this returns.
+pub fn Writer.write(edit self, written: [Series]) {
+  // If there are samples, nothing is changed until the log has been found sound. Even a leftover
+  // stays, since it may be the only sound copy of the log's samples.
+  claim before Writer.clear_leftovers(_) { written.is_empty() or has_checked_log(old @manifest) }
+  claim before Manifest.save(_, _) { written.is_empty() or has_checked_log(old @manifest) }
+  claim never uses files except [files.read, Writer.clear_leftovers, log.append, Writer.commit]
+
+  // The manifest changes only to count what the log has been given, and success means that it does.
+  claim before Manifest.save(saved, _) { saved == old @manifest or counts_last_append(saved) }
+  claim if succeeds {
+    last Manifest.save(saved, _) returned _ and (written.is_empty() or counts_last_append(saved))
+  }
+
+  checked = if written.is_empty() { none } else { @check_log() }
+  @clear_leftovers()
+  extent = if checked is some(sound) { log.append(@turn, sound, written) } else { @manifest.log }
+  @commit(Manifest { ..@manifest, log: extent })
+}
+
+fn Writer.check_log(self) -> log.Sound {
+  log.check(@turn.folder, @manifest.log_name(), @manifest.log)
+}
+
+// Whether the log that's listed here has passed its check, and no other log has.
+spec fn has_checked_log(listed: Manifest) -> Bool {
+  log.check returned _ and every log.check(_, name, extent) returned _ {
+    name == listed.log_name() and extent == listed.log
+  }
+}
+
+spec fn counts_last_append(saved: Manifest) -> Bool {
+  last log.append returned extent and saved.log == extent
+}
+
+// Does whatever the schedule says is due.
+pub fn Writer.catch_up(edit self) {
+  // The next write has to read the whole log, so what's left of it is short, whatever was written.
+  claim if succeeds and @manifest.log is some(left) { left.writes < 1000 and left.size < 32 << 20 }
+
+  if @manifest.log is some(extent) and schedule.is_seal_due(extent) { @seal_log() }
+  while schedule.due_merge(@manifest.blocks) is some(merge) { @merge_blocks(merge) }
+}
+
+// Seals the log, whether or not that's due.
+pub fn Writer.seal(edit self) {
+  @clear_leftovers()
+  @seal_log()
+}
+
+// Merges the blocks into as few as their sizes allow.
+pub fn Writer.merge_all(edit self) {
+  @clear_leftovers()
+  while schedule.possible_merge(@manifest.blocks) is some(merge) { @merge_blocks(merge) }
+}
+
 // Clears away what an interrupted run left. That run's manifest may not have reached the disk, so
 // it's saved again before the files of the one before it are removed.
 fn Writer.clear_leftovers(edit self) {
@@ -88,58 +144,8 @@ fn remove_unfinished_saves(turn: Turn) {
   }
 }
 
-// The samples are durable when this returns.
-pub fn Writer.write(edit self, written: [Series]) {
-  claim if succeeds { Manifest.save returned _ }
-  claim if succeeds and not written.is_empty() { Writer.append returned _ }
-  claim before Manifest.save(saved, _) {
-    saved == old @manifest or (last log.append returned extent and saved.log == extent)
-  }
-
-  // If there are samples, nothing is changed until the log has been found sound. Even a leftover
-  // stays, since it may be the only sound copy of the log's samples.
-  claim before log.check(_, name, extent) {
-    name == (old @manifest).log_name() and extent == old @manifest.log
-  }
-
-  claim before Writer.clear_leftovers(_) { written.is_empty() or log.check returned _ }
-  claim before Manifest.save(_, _) { written.is_empty() or log.check returned _ }
-  claim never uses files except [files.read, Writer.clear_leftovers, Writer.append, Writer.commit]
-
-  if written.is_empty() {
-    @clear_leftovers()
-    return @commit(@manifest)
-  }
-
-  sound = log.check(@turn.folder, @manifest.log_name(), @manifest.log)
-  @clear_leftovers()
-  @append(sound, written)
-}
-
-fn Writer.append(edit self, sound: log.Sound, written: [Series]) {
-  claim before Manifest.save(saved, _) { last log.append returned extent and saved.log == extent }
-  claim if succeeds { Manifest.save returned _ }
-
-  extent = log.append(@turn, sound, written)
-  @commit(Manifest { ..@manifest, log: extent })
-}
-
-// Does whatever the schedule says is due.
-pub fn Writer.catch_up(edit self) {
-  // The next write has to read the whole log, so what's left of it is short, whatever was written.
-  claim if succeeds and @manifest.log is some(left) { left.writes < 1000 and left.size < 32 << 20 }
-
-  if @manifest.log is some(extent) and schedule.is_seal_due(extent) { @seal() }
-  while schedule.due_merge(@manifest.blocks) is some(merge) { @merge(merge) }
-}
-
-// Merges the blocks into as few as their sizes allow.
-pub fn Writer.merge_all(edit self) {
-  while schedule.possible_merge(@manifest.blocks) is some(merge) { @merge(merge) }
-}
-
 // Moves the log's samples into a new block.
-pub fn Writer.seal(edit self) {
+fn Writer.seal_log(edit self) {
   claim before Manifest.save(_, _) { io.Folder.save_with returned _ }
 
   if @manifest.log is none { return }
@@ -152,7 +158,7 @@ pub fn Writer.seal(edit self) {
   })
 }
 
-fn Writer.merge(edit self, merge: schedule.Merge) {
+fn Writer.merge_blocks(edit self, merge: schedule.Merge) {
   claim before Manifest.save(_, _) { io.Folder.save_with returned _ }
 
   number = @manifest.merge_number()
