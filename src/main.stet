@@ -11,12 +11,14 @@ import ./batch { Batch, Series }
 import ./block
 import ./buckets { Buckets }
 import ./conditions { Query }
+import ./discarding
 import ./figures { Kind, Measure }
 import ./folders
 import ./frames
 import ./labels
 import ./log
 import ./manifest
+import ./reading
 import ./samples { Span }
 import ./store
 import ./summaries { Groups }
@@ -24,7 +26,7 @@ import ./times
 
 // A log or a block is only ever removed by a commit or a discard, whose claims say when.
 claim never uses io.Folder.remove except [store.remove_file, store.remove_unfinished_saves]
-claim never uses store.remove_file except [store.Writer.commit, store.discard]
+claim never uses store.remove_file except [store.Writer.commit, discarding.discard]
 
 // These are the only ways that the program changes a file.
 claim never uses files except [
@@ -164,9 +166,9 @@ fn print_samples(path: Path, condition_texts: [Text], options: QueryOptions) {
   claim io.Folder.lock never called
 
   query = parse_query(condition_texts, options)
-  var line = "", opened = store.Opened {}
+  var line = "", opened = reading.Opened {}
   io.with_stdout(print => {
-    opened = store.snapshot(path, query).scan((series, found) => {
+    opened = reading.snapshot(path, query).scan((series, found) => {
       name = series.text()
       for sample in found {
         line.clear()
@@ -191,7 +193,7 @@ fn print_summary(
   claim io.Folder.lock never called
 
   // No figure is printed until every sample has been read.
-  claim before io.with_stdout(_) { store.Snapshot.scan returned _ }
+  claim before io.with_stdout(_) { reading.Snapshot.scan returned _ }
 
   query = parse_query(condition_texts, options)
   measure = Measure {
@@ -200,12 +202,12 @@ fn print_summary(
   }
 
   var groups = Groups.new(measure, parse_by(shape.by))
-  opened = store.snapshot(path, query).scan((series, found) => groups.add(series, found))
+  opened = reading.snapshot(path, query).scan((series, found) => groups.add(series, found))
   io.with_stdout(print => groups.each_line(print))
   if options.stats { print_stats(opened) }
 }
 
-fn print_stats(opened: store.Opened) {
+fn print_stats(opened: reading.Opened) {
   io.print_error("opened blocks={opened.blocks} chunks={opened.chunks}")
 }
 
@@ -239,7 +241,7 @@ fn file_status(name: Str, span: Span, size: Int) -> Text { "{name} {span_text(sp
 fn span_text(span: Span) -> Text { "from={span.first} to={span.last}" }
 
 fn discard(path: Path, name: Str) {
-  span = store.discard(path, name)
+  span = discarding.discard(path, name)
   io.write_stdout("discarded {name} {span_text(span)}\n")
 }
 
@@ -272,8 +274,8 @@ fn main() -> u8 {
         report(2, "there's no store in that folder")
       }
       store.NotAStore(:stray_files) => report(2, "the folder has a store's files, but no manifest")
-      store.NotDiscarded(:unlisted) => report(2, "status lists no block or log of that name")
-      store.NotDiscarded(:sound) => report(2, "that file isn't damaged, so it was kept")
+      discarding.NotDiscarded(:unlisted) => report(2, "status lists no block or log of that name")
+      discarding.NotDiscarded(:sound) => report(2, "that file isn't damaged, so it was kept")
       frames.Damaged(damaged) => report(3, "{damaged.file} is damaged")
       manifest.Unaccounted(found) => {
         report(3, "the manifest doesn't account for {found.file}, so it may be an old one")

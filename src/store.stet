@@ -5,12 +5,9 @@ import ./batch { Series }
 import ./block
 import ./conditions { Query }
 import ./folders { Folder, Turn }
-import ./frames
-import ./labels { Labels }
 import ./log
 import ./manifest { Block, Manifest }
-import ./samples { Sample, Span }
-import ./scanning
+import ./reading { Snapshot }
 import ./schedule
 
 pub type NotAStore = no_manifest | stray_files
@@ -197,7 +194,7 @@ fn Writer.commit(edit self, take next: Manifest) {
   for name in @unlisted_files() { remove_file(@turn, name, durable: false) }
 }
 
-fn remove_file(turn: Turn, name: Str, durable: Bool) { turn.remove(name, durable) }
+pub fn remove_file(turn: Turn, name: Str, durable: Bool) { turn.remove(name, durable) }
 
 fn Writer.unlisted_files(self) -> List<Text> {
   claim if succeeds {
@@ -206,100 +203,4 @@ fn Writer.unlisted_files(self) -> List<Text> {
 
   @turn.folder.list_names()
     .filter(name => manifest.is_data_file(name) and not @manifest.lists(name))
-}
-
-// ## Discarding
-
-pub type NotDiscarded = unlisted | sound
-
-// Forgets and removes a file that's missing or damaged, and returns the span that it had. It isn't
-// a Writer's job, since a Writer also removes an interrupted run's leftovers, which may be sound.
-pub fn discard(path: Path, name: Str) -> Span {
-  // It changes nothing until it has found that file damaged, and it removes no other.
-  claim before Manifest.save(saved, _) {
-    last read_manifest(_) returned listed
-      and last is_damaged(_, checked) returned true
-      and checked == listed.only(name)
-      and saved == listed.without(name)
-  }
-
-  claim before remove_file(_, removed, _) { removed == name and Manifest.save returned _ }
-  claim never uses files except [files.read, folders.wait_for_turn, Manifest.save, remove_file]
-
-  (turn, listed) = find_in_turn(path)
-  span = listed.span_of(name) else fail NotDiscarded.unlisted
-  if not is_damaged(turn.folder, listed.only(name)) { fail NotDiscarded.sound }
-
-  listed.without(name).save(turn)
-  remove_file(turn, name, durable: true)
-  span
-}
-
-// Whether any of the listed files is missing or damaged. Fails if that can't be told.
-fn is_damaged(folder: Folder, listed: Manifest) -> Bool {
-  claim if succeeds {
-    result
-      == (read_in_full failed frames.Damaged(_)
-        or read_in_full failed io.Error { reason: :missing, .. })
-  }
-
-  read_in_full(folder, listed) catch e {
-    if e is frames.Damaged(_) | io.Error { reason: :missing, .. } { return true }
-    fail e
-  }
-
-  false
-}
-
-// Reads every part of the listed files that any command relies on.
-fn read_in_full(folder: Folder, listed: Manifest) {
-  opened = Snapshot.open(folder, listed, Query {})
-  for (file, summary) in opened.blocks { block.check_index(file, summary) }
-  _ = opened.scan((_, _) => {})
-}
-
-// ## Reading
-
-// The open files that a query needs. They can still be read if a writer removes them.
-pub type Snapshot {
-  query: Query,
-  blocks: List<(io.File, block.Summary)>,
-  log: (io.File, log.Extent)?,
-}
-
-pub data Opened { blocks: Int = 0, chunks: Int = 0 }
-
-// It takes no lock, so a query and a writer never wait for each other.
-pub fn snapshot(path: Path, query: Query) -> Snapshot {
-  loop {
-    (folder, listed) = find(path)
-    return Snapshot.open(folder, listed, query) catch e {
-      // The file, or the whole store, may have been replaced since the manifest was read.
-      if e.reason is :missing and list(path) != listed { continue }
-      fail e
-    }
-  }
-}
-
-fn Snapshot.open(folder: Folder, listed: Manifest, query: Query) -> Snapshot {
-  var opened = Snapshot { query, blocks: [], log: none }
-  for Block { number, summary, .. } in listed.blocks {
-    if summary.span.overlaps(query.span) {
-      opened.blocks.push((folder.open(manifest.block_name(number)), summary))
-    }
-  }
-
-  if listed.log is some(extent) and extent.span.overlaps(query.span) {
-    opened.log = (folder.open(listed.log_name()), extent)
-  }
-
-  opened
-}
-
-// Calls `visit` as `scanning.scan` does.
-pub fn Snapshot.scan<E>(take self, visit: fn(Labels, [Sample]) fails E) -> Opened {
-  var cursors = List<block.Cursor>()
-  for (file, summary) in take @blocks { cursors.push(block.select(file, summary, @query)) }
-  logged = if @log is some((file, extent)) { log.select(file, extent, @query) } else { [] }
-  Opened { blocks: cursors.size, chunks: scanning.scan(cursors, logged, @query.span, visit) }
 }

@@ -2,7 +2,8 @@
 import bytes
 import system { FakeDisk, OpenFile }
 import ./chunks
-import ./samples { Span }
+import ./reading { Opened, snapshot }
+import ./samples { Sample, Span }
 
 with Fs, Disk, FileInfo, FileControl = FakeDisk.new()
 
