@@ -23,17 +23,18 @@ import ./samples { Span }
 import ./store
 import ./summaries { Groups }
 import ./times
+import ./writing
 
 // A log or a block is only ever removed by a commit or a discard, whose claims say when.
-claim never uses io.Folder.remove except [store.remove_file, store.remove_unfinished_saves]
-claim never uses store.remove_file except [store.Writer.commit, discarding.discard]
+claim never uses io.Folder.remove except [store.remove_file, writing.remove_unfinished_saves]
+claim never uses store.remove_file except [writing.Writer.commit, discarding.discard]
 
 // These are the only ways that the program changes a file.
 claim never uses files except [
   files.read,
   folders.wait_for_turn,
   io.make_folders,
-  store.remove_unfinished_saves,
+  writing.remove_unfinished_saves,
   log.append,
   block.save,
   manifest.Manifest.save,
@@ -136,12 +137,12 @@ fn read_batch(unit: times.Unit) -> List<Series> {
 
 fn write(path: Path, unit: times.Unit) {
   // The store isn't touched unless every line was accepted.
-  claim before store.open_or_create(_) { Batch.add_line never failed }
-  claim if succeeds { store.Writer.catch_up returned _ }
+  claim before writing.open_or_create(_) { Batch.add_line never failed }
+  claim if succeeds { writing.Writer.catch_up returned _ }
 
   // The input is read first, so that a slow sender doesn't keep other writers waiting.
   written = read_batch(unit)
-  var writer = store.open_or_create(path)
+  var writer = writing.open_or_create(path)
   writer.write(written)
   writer.catch_up() catch e {
     io.print_error("metrics: the samples were stored, but the upkeep that follows a write failed")
@@ -212,12 +213,12 @@ fn print_stats(opened: reading.Opened) {
 }
 
 fn seal(path: Path) {
-  var writer = store.open(path)
+  var writer = writing.open(path)
   writer.seal()
 }
 
 fn merge(path: Path) {
-  var writer = store.open(path)
+  var writer = writing.open(path)
   writer.merge_all()
 }
 

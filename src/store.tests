@@ -1,9 +1,13 @@
 // These tests watch the disk, so they see what a query really reads, whatever `Opened` says.
 import bytes
 import system { FakeDisk, OpenFile }
+import ./batch
+import ./block
 import ./chunks
+import ./conditions { Query }
 import ./reading { Opened, snapshot }
 import ./samples { Sample, Span }
+import ./writing { Writer, open_or_create }
 
 with Fs, Disk, FileInfo, FileControl = FakeDisk.new()
 
@@ -197,7 +201,7 @@ test "a query reads the entries of only the series that a block's index selects"
   writer.seal()
 
   seen = watch(Query { conditions: filter.parsed() }).seen
-  var cursor = block.select(io.open("db/2.block"), writer.manifest.blocks[0].summary, Query {})
+  var cursor = block.select(io.open("db/2.block"), list("db").blocks[0].summary, Query {})
   for host in ["a", "b"] {
     entry = try cursor.advance()
     expect entry.labels.value_of("host") == host
