@@ -2,7 +2,7 @@
 import io
 import ./folders { Folder }
 import ./frames
-import ./manifest { Manifest }
+import ./manifest { Manifest, Selection }
 import ./reading { read_in_full }
 import ./samples { Span }
 import ./store
@@ -37,15 +37,15 @@ pub fn discard(path: Path, name: Str) -> Span {
   span
 }
 
-// Whether any of the listed files is missing or damaged. Fails if that can't be told.
-fn is_damaged(folder: Folder, listed: Manifest) -> Bool {
+// Whether any of these files is missing or damaged. Fails if that can't be told.
+fn is_damaged(folder: Folder, files: Selection) -> Bool {
   claim if succeeds {
     result
       == (read_in_full failed frames.Damaged(_)
         or read_in_full failed io.Error { reason: :missing, .. })
   }
 
-  read_in_full(folder, listed) catch e {
+  read_in_full(folder, files) catch e {
     if e is frames.Damaged(_) | io.Error { reason: :missing, .. } { return true }
     fail e
   }

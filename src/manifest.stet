@@ -48,16 +48,26 @@ pub fn Manifest.span_of(self, name: Str) -> Span? {
   @blocks.first_where(listed => name == block_name(listed.number))?.summary.span
 }
 
-// Lists just the file of this name, so that it can be read by itself.
-pub fn Manifest.only(self, name: Str) -> Manifest {
-  claim every listed in result.blocks { block_name(listed.number) == name }
-  claim result.log is none or result.log_name() == name
+// Some of a store's files, chosen to be read together. Unlike a Manifest, it can't be saved.
+pub data Selection { blocks: List<Block> = [], log: SelectedLog? = none }
 
-  Manifest {
-    ..self,
+pub data SelectedLog { name: Text, extent: log.Extent }
+
+pub fn Manifest.all_files(self) -> Selection { Selection { blocks: @blocks, log: @selected_log() } }
+
+// Selects just the file of this name, so that it can be read by itself.
+pub fn Manifest.only(self, name: Str) -> Selection {
+  claim every listed in result.blocks { block_name(listed.number) == name }
+  claim result.log is none or result.log?.name == name
+
+  Selection {
     blocks: @blocks.filter(listed => name == block_name(listed.number)),
-    log: if name == @log_name() { @log } else { none },
+    log: if name == @log_name() { @selected_log() } else { none },
   }
+}
+
+fn Manifest.selected_log(self) -> SelectedLog? {
+  SelectedLog { name: @log_name(), extent: try @log }
 }
 
 // Lists every file but the one of this name, which is noted as discarded.

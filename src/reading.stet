@@ -5,7 +5,7 @@ import ./conditions { Query }
 import ./folders { Folder }
 import ./labels { Labels }
 import ./log
-import ./manifest { Block, Manifest }
+import ./manifest { Block, Selection }
 import ./samples { Sample }
 import ./scanning
 import ./store
@@ -23,7 +23,7 @@ pub data Opened { blocks: Int = 0, chunks: Int = 0 }
 pub fn snapshot(path: Path, query: Query) -> Snapshot {
   loop {
     (folder, listed) = store.find(path)
-    return Snapshot.open(folder, listed, query) catch e {
+    return Snapshot.open(folder, listed.all_files(), query) catch e {
       // The file, or the whole store, may have been replaced since the manifest was read.
       if e.reason is :missing and store.list(path) != listed { continue }
       fail e
@@ -31,16 +31,16 @@ pub fn snapshot(path: Path, query: Query) -> Snapshot {
   }
 }
 
-pub fn Snapshot.open(folder: Folder, listed: Manifest, query: Query) -> Snapshot {
+pub fn Snapshot.open(folder: Folder, files: Selection, query: Query) -> Snapshot {
   var opened = Snapshot { query, blocks: [], log: none }
-  for Block { number, summary, .. } in listed.blocks {
+  for Block { number, summary, .. } in files.blocks {
     if summary.span.overlaps(query.span) {
       opened.blocks.push((folder.open(manifest.block_name(number)), summary))
     }
   }
 
-  if listed.log is some(extent) and extent.span.overlaps(query.span) {
-    opened.log = (folder.open(listed.log_name()), extent)
+  if files.log is some(chosen) and chosen.extent.span.overlaps(query.span) {
+    opened.log = (folder.open(chosen.name), chosen.extent)
   }
 
   opened
@@ -54,9 +54,9 @@ pub fn Snapshot.scan<E>(take self, visit: fn(Labels, [Sample]) fails E) -> Opene
   Opened { blocks: cursors.size, chunks: scanning.scan(cursors, logged, @query.span, visit) }
 }
 
-// Reads every part of the listed files that any command relies on.
-pub fn read_in_full(folder: Folder, listed: Manifest) {
-  opened = Snapshot.open(folder, listed, Query {})
+// Reads every part of these files that any command relies on.
+pub fn read_in_full(folder: Folder, files: Selection) {
+  opened = Snapshot.open(folder, files, Query {})
   for (file, summary) in opened.blocks { block.check_index(file, summary) }
   _ = opened.scan((_, _) => {})
 }

@@ -6,7 +6,7 @@ import ./block
 import ./conditions { Query }
 import ./folders { Turn }
 import ./log
-import ./manifest { Block, Manifest }
+import ./manifest { Block, Manifest, Selection }
 import ./reading { Snapshot }
 import ./schedule
 import ./store
@@ -123,7 +123,7 @@ fn Writer.seal_log(edit self) {
   if @manifest.log is none { return }
 
   number = @manifest.seal_number()
-  summary = @save_block(number, Manifest { ..@manifest, blocks: [] })
+  summary = @save_block(number, @manifest.only(@manifest.log_name()))
   @commit(Manifest {
     ..@manifest.with_new_log(),
     blocks: @manifest.blocks + [Block { number, level: 0, summary }],
@@ -134,7 +134,7 @@ fn Writer.merge_blocks(edit self, merge: schedule.Merge) {
   claim before Manifest.save(_, _) { io.Folder.save_with returned _ }
 
   number = @manifest.merge_number()
-  sources = Manifest { ..@manifest, blocks: @manifest.blocks[merge.from..merge.to], log: none }
+  sources = Selection { blocks: @manifest.blocks[merge.from..merge.to] }
   highest = sources.blocks.map(source => source.level).max() else panic("a merge has two blocks")
   merged = Block { number, level: highest + 1, summary: @save_block(number, sources) }
   @commit(Manifest {
@@ -144,8 +144,8 @@ fn Writer.merge_blocks(edit self, merge: schedule.Merge) {
   })
 }
 
-// Saves all the samples of the files that `sources` lists as one block.
-fn Writer.save_block(self, number: Size, sources: Manifest) -> block.Summary {
+// Saves all the samples of these files as one block.
+fn Writer.save_block(self, number: Size, sources: Selection) -> block.Summary {
   block.save(@turn, manifest.block_name(number), add => {
     _ = Snapshot.open(@turn.folder, sources, Query {}).scan(add)
   })
