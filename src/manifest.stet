@@ -14,29 +14,54 @@ const file_name = "manifest"
 // A sealed block has level 0, and a merged one is a level above those that it was made from.
 pub data Block { number: Size, level: Size, summary: block.Summary }
 
-// Each new file gets a number that no manifest has listed, so a name never changes its meaning.
-pub data Manifest {
-  blocks: List<Block> = [],  // They go from the oldest to the newest, whose values win.
+// Only this module can make one, so each that's saved comes from one of the changes below.
+pub type Manifest {
+  // They go from the oldest to the newest, whose values win.
+  pub readonly blocks: List<Block> = [],
   next_number: Size = 2,
   log_number: Size = 1,
-  log: log.Extent? = none,     // It's none while the log is empty.
-  discarded: List<Text> = [],  // One of these may still be in the folder after a crash.
+  pub readonly log: log.Extent? = none,  // It's none while the log is empty.
+  discarded: List<Text> = [],            // One of these may still be in the folder after a crash.
 }
 
 Manifest is Bytes { is_saved = true }
 
-// The folder has a log or a block that no interrupted command could have left beside this manifest.
-pub data Unaccounted { file: Text }
+pub fn Manifest.empty() -> Manifest { Manifest {} }
 
-// A seal and a merge give the next block different numbers, so that a finished seal can't pass for
-// an interrupted merge. Either one uses up both numbers.
-pub fn Manifest.seal_number(self) -> Size { @next_number }
+// ## Names and numbers
 
-pub fn Manifest.merge_number(self) -> Size { @next_number + 1 }
+// The numbers for the files that the next change makes, and `next_number` once it's done.
+pub data Numbers { sealed_block: Size, merged_block: Size, new_log: Size, next: Size }
+
+// A change that makes any file uses up two numbers that no manifest has listed, so a name never
+// changes its meaning. A seal and a merge give their blocks different ones, so that
+// `find_unaccounted` can't take a finished seal for an interrupted merge.
+pub fn Manifest.new_numbers(self) -> Numbers {
+  (first, second) = (@next_number, @next_number + 1)
+  Numbers { sealed_block: first, merged_block: second, new_log: second, next: second + 1 }
+}
 
 pub fn Manifest.log_name(self) -> Text { "{@log_number}.log" }
 
 pub fn block_name(number: Int) -> Text { "{number}.block" }
+
+// Whether the store could have made a file of this name, other than the manifest.
+pub fn is_data_file(name: Str) -> Bool { number_of(name) is not none }
+
+// Whether this is the hidden file that one of the store's saves writes, and then renames.
+pub fn is_unfinished_save(name: Str) -> Bool {
+  marked = name.strip_prefix(".")?.strip_suffix(".saving~") else return false
+  (saved, _) = marked.cut_last('.')
+  (saved == file_name or is_data_file(saved)) and file_trees.is_unfinished(name)
+}
+
+fn number_of(name: Str) -> Int? {
+  (digits, some("log" | "block")) = name.cut('.') else return none
+  number = try digits.parse_digits(10)
+  if digits == "{number}" { number } else { none }  // The store writes no leading zeros.
+}
+
+// ## The listed files
 
 pub fn Manifest.lists(self, name: Str) -> Bool {
   name == @log_name() or @blocks.any(listed => name == block_name(listed.number))
@@ -70,6 +95,26 @@ fn Manifest.selected_log(self) -> SelectedLog? {
   SelectedLog { name: @log_name(), extent: try @log }
 }
 
+// ## Changes
+
+pub fn Manifest.after_write(self, extent: log.Extent?) -> Manifest {
+  Manifest { ..self, log: extent }
+}
+
+// Lists the log's samples as the newest block, beside an empty log.
+pub fn Manifest.after_seal(self, summary: block.Summary) -> Manifest {
+  sealed = Block { number: @new_numbers().sealed_block, level: 0, summary }
+  Manifest { ..@with_new_log(), blocks: @blocks + [sealed] }
+}
+
+// Lists one block in place of those at the positions `from..to`.
+pub fn Manifest.after_merge(self, from: Size, to: Size, summary: block.Summary) -> Manifest {
+  numbers = @new_numbers()
+  highest = @blocks[from..to].map(source => source.level).max() else panic("a merge has two blocks")
+  merged = Block { number: numbers.merged_block, level: highest + 1, summary }
+  Manifest { ..self, blocks: @blocks[..from] + [merged] + @blocks[to..], next_number: numbers.next }
+}
+
 // Lists every file but the one of this name, which is noted as discarded.
 pub fn Manifest.without(self, name: Str) -> Manifest {
   // The other blocks keep their order, which decides whose value wins.
@@ -86,28 +131,19 @@ pub fn Manifest.without(self, name: Str) -> Manifest {
   next
 }
 
-pub fn Manifest.with_new_log(self) -> Manifest {
-  Manifest { ..self, next_number: @next_number + 2, log_number: @next_number + 1, log: none }
+fn Manifest.with_new_log(self) -> Manifest {
+  numbers = @new_numbers()
+  Manifest { ..self, next_number: numbers.next, log_number: numbers.new_log, log: none }
 }
 
-// Whether the store could have made a file of this name, other than the manifest.
-pub fn is_data_file(name: Str) -> Bool { number_of(name) is not none }
+// ## Loading and saving
 
-// Whether this is the hidden file that one of the store's saves writes, and then renames.
-pub fn is_unfinished_save(name: Str) -> Bool {
-  marked = name.strip_prefix(".")?.strip_suffix(".saving~") else return false
-  (saved, _) = marked.cut_last('.')
-  (saved == file_name or is_data_file(saved)) and file_trees.is_unfinished(name)
-}
-
-fn number_of(name: Str) -> Int? {
-  (digits, some("log" | "block")) = name.cut('.') else return none
-  number = try digits.parse_digits(10)
-  if digits == "{number}" { number } else { none }  // The store writes no leading zeros.
-}
+// The folder has a log or a block that no interrupted command could have left beside this manifest.
+pub data Unaccounted { file: Text }
 
 // Finds a file among the folder's `names` that may have samples which the listed files don't.
 fn Manifest.find_unaccounted(self, names: [Text]) -> Text? {
+  numbers = @new_numbers()
   present = Set.of(names)
   has_log = present.has(@log_name())
   has_all_listed =
@@ -119,8 +155,8 @@ fn Manifest.find_unaccounted(self, names: [Text]) -> Text? {
 
     // An interrupted command leaves the files that it replaced, or a block whose sources remain.
     is_leftover = number < @next_number
-      or name == block_name(@merge_number())
-      or (name == block_name(@seal_number()) and has_log)
+      or name == block_name(numbers.merged_block)
+      or (name == block_name(numbers.sealed_block) and has_log)
     if not (is_leftover and has_all_listed) { return name }
   }
 

@@ -6,7 +6,7 @@ import ./block
 import ./conditions { Query }
 import ./folders { Turn }
 import ./log
-import ./manifest { Block, Manifest, Selection }
+import ./manifest { Manifest, Selection }
 import ./reading { Snapshot }
 import ./schedule
 import ./store
@@ -33,8 +33,8 @@ pub fn open_or_create(path: Path) -> Writer {
   // manifest has been lost, and a new store would remove them.
   if turn.folder.list_names().any(manifest.is_data_file) { fail store.NotAStore.stray_files }
 
-  var writer = Writer { turn, manifest: Manifest {} }
-  writer.commit(Manifest {})
+  var writer = Writer { turn, manifest: Manifest.empty() }
+  writer.commit(Manifest.empty())
   writer
 }
 
@@ -57,7 +57,7 @@ pub fn Writer.write(edit self, written: [Series]) {
   checked = if written.is_empty() { none } else { @check_log() }
   @clear_leftovers()
   extent = if checked is some(sound) { log.append(@turn, sound, written) } else { @manifest.log }
-  @commit(Manifest { ..@manifest, log: extent })
+  @commit(@manifest.after_write(extent))
 }
 
 fn Writer.check_log(self) -> log.Sound {
@@ -122,26 +122,17 @@ fn Writer.seal_log(edit self) {
 
   if @manifest.log is none { return }
 
-  number = @manifest.seal_number()
-  summary = @save_block(number, @manifest.only(@manifest.log_name()))
-  @commit(Manifest {
-    ..@manifest.with_new_log(),
-    blocks: @manifest.blocks + [Block { number, level: 0, summary }],
-  })
+  sources = @manifest.only(@manifest.log_name())
+  summary = @save_block(@manifest.new_numbers().sealed_block, sources)
+  @commit(@manifest.after_seal(summary))
 }
 
 fn Writer.merge_blocks(edit self, merge: schedule.Merge) {
   claim before Manifest.save(_, _) { io.Folder.save_with returned _ }
 
-  number = @manifest.merge_number()
   sources = Selection { blocks: @manifest.blocks[merge.from..merge.to] }
-  highest = sources.blocks.map(source => source.level).max() else panic("a merge has two blocks")
-  merged = Block { number, level: highest + 1, summary: @save_block(number, sources) }
-  @commit(Manifest {
-    ..@manifest,
-    blocks: @manifest.blocks[..merge.from] + [merged] + @manifest.blocks[merge.to..],
-    next_number: @manifest.next_number + 2,
-  })
+  summary = @save_block(@manifest.new_numbers().merged_block, sources)
+  @commit(@manifest.after_merge(merge.from, merge.to, summary))
 }
 
 // Saves all the samples of these files as one block.
