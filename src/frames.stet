@@ -9,8 +9,8 @@ const checksum_size = 4
 // The file doesn't hold what the store wrote there.
 pub data Damaged { file: Text }
 
-// Where a frame is in its file. The size includes the checksum. A store's first format had no
-// `checksum` here, and nothing points to the manifest.
+// Where a frame is in its file. The size includes the checksum. `checksum` is none for the
+// manifest, which nothing points to, and in the first of the formats that formats.stet lists.
 pub data Place { at: Size, size: Size, checksum: u32? = none }
 
 pub fn wrap(take contents: List<u8>) -> List<u8> {

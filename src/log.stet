@@ -5,8 +5,9 @@
 //   a frame    a list of Runs
 //
 // A series' labels are written only once, and runs refer to it by number, counting from 0 in the
-// order that the headers introduce them. So a write decodes only headers, and a query skips the
-// runs of any record that's outside its span.
+// order that the headers introduce them. So a write can number its series from the headers alone,
+// and a query skips the runs of any record that's outside its span. A write still tests every
+// frame's checksum, and unpacks the runs too if the log has an earlier format (see formats.stet).
 import bytes { Bytes }
 import crc
 import io
@@ -14,6 +15,7 @@ import ./batch { Series }
 import ./chunks { Chunk }
 import ./conditions { Query }
 import ./folders { Folder, Turn }
+import ./formats
 import ./frames { Place }
 import ./labels { Labels }
 import ./samples { Span }
@@ -21,8 +23,7 @@ import ./samples { Span }
 const prefix_size = 8
 
 // The part of the log that counts. Any bytes after `size` are from a write that didn't finish.
-// `checksum` covers all of its headers, and is none in a store's first format. `writes`
-// counts its records, and is 0 if the last one is from a build that didn't count them.
+// `checksum` covers all of its headers, and `writes` counts its records.
 pub data Extent { size: Size, span: Span, checksum: u32? = none, writes: Size = 0 }
 
 data Header { new_series: List<Labels>, span: Span, runs_size: Size, runs_checksum: u32? = none }
@@ -37,39 +38,34 @@ data Run { series: Size, first: Int, last: Int, count: chunks.Count, bits: List<
 Run is Bytes { is_saved = true }
 
 // A log that has been found sound, with what's needed to add to it. Only `check` makes one.
-pub type Sound {
-  name: Text,
-  pub readonly extent: Extent?,
-  numbers: Map<Labels, Size>,
-  checksum: u32,
-  writes: Size,
-}
+pub type Sound { name: Text, pub readonly extent: Extent?, found: Found = Found {} }
+
+// What was worked out from the log's records. A new write goes on from this checksum and count,
+// since an extent of an earlier format lacks them. Where an extent has them, they're the same.
+data Found { numbers: Map<Labels, Size> = Map(), checksum: u32 = 0, writes: Size = 0 }
 
 // Fails if the log is missing or any part of its extent is damaged.
 pub fn check(folder: Folder, name: Str, extent: Extent?) -> Sound {
   claim if succeeds { result.extent == extent }
 
-  var numbers = Map<Labels, Size>(), writes: Size = 0
-  listed = extent else return Sound { name, extent, numbers, checksum: 0, writes }
+  listed = extent else return Sound { name, extent }
   file = folder.open(name)
-
-  // Where checksums lead from the manifest to every frame, they show that the log is as the last
-  // write left it. That's enough unless it was an earlier build's write, which didn't check.
-  var is_vouched_for = listed.writes > 0
+  var numbers = Map<Labels, Size>(), runs = List<Place>()
   checksum = each_header(file, listed, (header, runs_place) => {
     for series in header.new_series { numbers[series] = numbers.size }
     _ = frames.read(file, runs_place)
-    if runs_place.checksum is none { is_vouched_for = false }
-    writes += 1
+    runs.push(runs_place)
   })
 
-  if not is_vouched_for {
-    for series in select(file, listed, Query {}) {
-      if series.chunks.any(chunk => chunk.unpack() is none) { fail frames.damaged(file) }
-    }
-  }
+  if formats.of_log(listed.writes, runs).needs_unpacking { check_chunks(file, listed) }
+  Sound { name, extent, found: Found { numbers, checksum, writes: runs.size } }
+}
 
-  Sound { name, extent, numbers, checksum, writes }
+// Fails unless every chunk can be unpacked.
+fn check_chunks(file: io.File, extent: Extent) {
+  for series in select(file, extent, Query {}) {
+    if series.chunks.any(chunk => chunk.unpack() is none) { fail frames.damaged(file) }
+  }
 }
 
 // Adds a record and syncs it. It only counts once the caller has saved the extent that's returned.
@@ -87,11 +83,12 @@ pub fn append(turn: Turn, sound: Sound, written: [Series]) -> Extent? {
 
   extent = sound.extent
   span = span_of(written) else return extent
-  var log = turn.open_appender(sound.name), checksum = sound.checksum
+  var log = turn.open_appender(sound.name), checksum = sound.found.checksum
   log.cut_to(extent?.size else 0)
-  log.add(record(written, span, sound.numbers, edit checksum))
+  log.add(record(written, span, sound.found.numbers, edit checksum))
   log.sync()
-  Extent { size: log.size, span: span.joined(extent?.span), checksum, writes: sound.writes + 1 }
+  writes = sound.found.writes + 1
+  Extent { size: log.size, span: span.joined(extent?.span), checksum, writes }
 }
 
 spec fn encloses_all(span: Span?, written: [Series]) -> Bool {
