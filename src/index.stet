@@ -9,18 +9,22 @@ pub data Postings { by_value: Map<Text, List<Size>> = Map() }
 
 pub Postings is Bytes { is_saved = true }
 
+// Those of a label that no series has.
+const no_postings = Postings {}
+
 // Whether these are exactly the postings of the label `name`, for a block of the series in `all`.
-pub spec fn Postings.describe(self, name: Str, all: [Labels]) -> Bool {
+pub spec fn Postings.are_exact_for(self, name: Str, all: [Labels]) -> Bool {
   are_true = every value, members in @by_value {
     every at in members { at < all.size and all[at].value_of(name) == value }
   }
 
   are_true and every at, series in all {
-    series.value_of(name).is_empty() or @list(series.value_of(name), at)
+    series.value_of(name).is_empty() or @has_member(series.value_of(name), at)
   }
 }
 
-spec fn Postings.list(self, value: Str, series: Int) -> Bool {
+// Whether the series at this position is listed as having the value.
+spec fn Postings.has_member(self, value: Str, series: Int) -> Bool {
   @by_value.get(value) is some(members) and any member in members { member == series }
 }
 
@@ -29,7 +33,9 @@ pub type Index {
   pub readonly by_name: Map<Text, Postings> = Map(),
   pub readonly added: ProofOnly<List<Labels>> = proof_only([]),
 }
-  claim every name: Text { (@by_name.get(name) else Postings {}).describe(name, @added) }
+  claim every name: Text {
+    (@by_name.get(name) else Postings {}).are_exact_for(name, @added)
+  }
 
 pub fn Index.new() -> Index { Index {} }
 
@@ -42,7 +48,7 @@ pub fn Index.add(edit self, series: Size, labels: Labels) {
   for done, label in labels.sorted {
     invariant every name: Text {
       is_done = any at in 0..done { labels.sorted[at].name == name }
-      (@by_name.get(name) else Postings {}).describe(
+      (@by_name.get(name) else Postings {}).are_exact_for(
         name,
         if is_done { before + [labels] } else { before },
       )
@@ -69,18 +75,26 @@ pub proof fn selects_like_the_log(index: Index, query: Query) {
 pub fn select(query: Query, by_name: Map<Text, Postings>, count: Size) -> List<Bool>? {
   claim if result is some(is_selected) { is_selected.size == count }
   claim every all: List<Labels> {
-    if all.size == count and are_enough(by_name, query.conditions, all) {
+    if all.size == count and has_exact_postings(by_name, query.conditions, all) {
       result is some(is_selected)
         and every at, series in all { is_selected[at] == query.selects(series) }
     }
   }
 
-  // Going through a label's values is slow, so conditions are taken in rounds. But any one of them
-  // may spare a series all the later ones, so a round has about a quarter as many as came before.
+  // A pass over a label's postings visits all of its values, but tests only those of the series
+  // that are still selected. So there are two ways to be slow:
+  // - With a pass for each condition, 500 of `id!=…` would visit every id 500 times.
+  // - With one pass for each label, every uid could be tested against 500 patterns, although the
+  //   `id=7` that came second would have left just one series. The log would have stopped there.
+  //
+  // So the conditions go in order, in rounds that have one pass for each label, and each round has
+  // one more than a quarter of those before it. As the rounds grow, 500 conditions take only 24. A
+  // series is dropped by the end of the round where it first fails, so it's tested against at most
+  // a quarter more conditions than in the log. test/conditions.sh times both kinds of query.
   var is_selected = List.filled(count, true), done = 0
   while done < query.conditions.size {
     invariant every all: List<Labels> {
-      if all.size == count and are_enough(by_name, query.conditions, all) {
+      if all.size == count and has_exact_postings(by_name, query.conditions, all) {
         every at, series in all {
           is_selected[at] == meets_all(series, query.conditions[..done])
         }
@@ -99,14 +113,14 @@ spec fn meets_all(series: Labels, conditions: [Condition]) -> Bool {
   every condition in conditions { condition.accepts(series.value_of(condition.name)) }
 }
 
-// Whether each name that the conditions mention has its true postings.
-pub spec fn are_enough(
+// Whether `by_name` has the exact postings of each label that the conditions mention.
+pub spec fn has_exact_postings(
   by_name: Map<Text, Postings>,
   conditions: [Condition],
   all: [Labels],
 ) -> Bool {
   every condition in conditions {
-    (by_name.get(condition.name) else Postings {}).describe(condition.name, all)
+    (by_name.get(condition.name) else Postings {}).are_exact_for(condition.name, all)
   }
 }
 
@@ -119,7 +133,7 @@ fn narrow(
   spec before = old is_selected
   claim if result is some(kept) { kept.size == before.size }
   claim every all: List<Labels> {
-    if all.size == before.size and are_enough(by_name, conditions, all) {
+    if all.size == before.size and has_exact_postings(by_name, conditions, all) {
       result is some(kept)
         and every at, series in all { kept[at] == (before[at] and meets_all(series, conditions)) }
     }
@@ -129,7 +143,7 @@ fn narrow(
   for name, named in groups {
     invariant is_selected.size == before.size
     invariant every all: List<Labels> {
-      if all.size == before.size and are_enough(by_name, conditions, all) {
+      if all.size == before.size and has_exact_postings(by_name, conditions, all) {
         every at, series in all {
           has_met = every met in conditions {
             _rest.has(met.name) or met.accepts(series.value_of(met.name))
@@ -144,10 +158,8 @@ fn narrow(
     prove every condition in named { conditions.has(condition) and condition.name == name }
     prove every condition in conditions { condition.name != name or named.has(condition) }
 
-    is_selected = try match by_name.get(name) {
-      some(postings) => postings.meeting(named, is_selected)
-      none => Postings {}.meeting(named, is_selected)
-    }
+    postings = by_name.get(name) else no_postings
+    is_selected = try postings.meeting(named, is_selected)
   }
 
   is_selected
@@ -161,7 +173,7 @@ fn Postings.meeting(self, conditions: [Condition], is_selected: [Bool]) -> List<
   claim every name: Text {
     every all: List<Labels> {
       are_on_label = every condition in conditions { condition.name == name }
-      if all.size == is_selected.size and @describe(name, all) and are_on_label {
+      if all.size == is_selected.size and @are_exact_for(name, all) and are_on_label {
         result is some(meets) and every at, series in all {
           meets[at] == (is_selected[at] and meets_all(series, conditions))
         }
@@ -175,7 +187,7 @@ fn Postings.meeting(self, conditions: [Condition], is_selected: [Bool]) -> List<
     invariant every name: Text {
       every all: List<Labels> {
         are_on_label = every condition in conditions { condition.name == name }
-        if all.size == count and @describe(name, all) and are_on_label {
+        if all.size == count and @are_exact_for(name, all) and are_on_label {
           every at, series in all {
             own = series.value_of(name)
             (_rest.has(own) and not own.is_empty())
