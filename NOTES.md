@@ -31,8 +31,6 @@ Writing:
   the missing newline is reported whatever else is wrong with it. An earlier bad line comes first.
 - The number that's sent as a time needn't fit in 64 bits, so nanoseconds work after the year 2262.
   An unknown `--unit`, such as `m` or `S`, exits with 2 before any input is read or store is made.
-- Samples may come late or twice, at any time and in any order. A series has one value at each time,
-  and the one that was written last wins.
 - A write that exits with 3 may have stored its samples, and can be run again. If only the seal or
   merge after it failed, it says so, and the next write tries that again.
 - A write with no samples doesn't check the log, or count toward the 1,000 that make a seal due.
